@@ -1,0 +1,86 @@
+// The plan of the yard. Cars roll from left to right, through two of the three junctions:
+//
+//                              ┌─ upper ─ brake ─ switch ─┬─ A
+//                              │                          └─ B
+//     hump ─ brake ─ switch ───┤
+//                              │                          ┌─ C
+//                              └─ lower ─ brake ─ switch ─┴─ D
+//
+// A position is a distance from the left edge, and means the same on every line.
+
+// The distance that one column of the screen shows.
+pub const cell = 32_000
+
+pub const car_length = 4 * cell
+pub const crest = 8 * cell
+pub const hump_foot = 12 * cell
+pub const brake_length = 7 * cell
+pub const switch_length = 2 * cell
+
+// The ground falls gently up to here, so that a car by itself can't come to rest on a switch.
+pub const level_from = 42 * cell
+
+// Where each track's engine stands, with its brakes on.
+pub const track_end = 72 * cell
+
+pub type Side = up | down
+
+// A stretch of rail that begins at the hump or at a switch.
+pub type Line = lead | upper | lower | a | b | c | d
+
+// A sorting track, and the train that's made up on it.
+pub table Track | line: Line | letter: Str | town: Str {
+  a             | :a         | "A"         | "Alder"
+  b             | :b         | "B"         | "Birch"
+  c             | :c         | "C"         | "Cedar"
+  d             | :d         | "D"         | "Dover"
+}
+
+// A brake, and the switch that comes after it.
+pub table Junction | approach: Line | up: Line | down: Line | brake_at: Int | switch_at: Int {
+  first            | :lead          | :upper   | :lower     | 13 * cell     | 22 * cell
+  upper            | :upper         | :a       | :b         | 28 * cell     | 37 * cell
+  lower            | :lower         | :c       | :d         | 28 * cell     | 37 * cell
+}
+
+pub fn Junction.exit(self, side: Side) -> Line {
+  if side is :up { @up } else { @down }
+}
+
+// Whether a car on `from` is on `to` already, or could still be switched there.
+pub table leads_to(from: Line, to: Line) -> Bool {
+  :lead  | _                  => true
+  :upper | :upper or :a or :b => true
+  :lower | :lower or :c or :d => true
+  _      | _                  => from == to
+}
+
+// How each switch is set.
+pub data Switches { first: Side = :up, upper: Side = :up, lower: Side = :up }
+
+pub fn Switches.side(self, junction: Junction) -> Side {
+  match junction {
+    :first => @first
+    :upper => @upper
+    :lower => @lower
+  }
+}
+
+pub fn Switches.flip(edit self, junction: Junction) {
+  other: Side = if @side(junction) is :up { :down } else { :up }
+  match junction {
+    :first => @first = other
+    :upper => @upper = other
+    :lower => @lower = other
+  }
+}
+
+// The line that a car's nose is on once it has rolled from `line` to `position`.
+pub fn Switches.follow(self, line: Line, position: Int) -> Line {
+  @cross(:lower, @cross(:upper, @cross(:first, line, position), position), position)
+}
+
+fn Switches.cross(self, junction: Junction, line: Line, position: Int) -> Line {
+  has_reached = line == junction.approach and position > junction.switch_at
+  if has_reached { junction.exit(@side(junction)) } else { line }
+}
