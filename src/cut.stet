@@ -1,0 +1,85 @@
+// Cars, and how they roll. A *cut* is the railroad's word for one car, or several that are coupled.
+//
+// Time moves in ticks, and a speed is the distance covered in one tick.
+import ./layout { Junction, Line, Track, car_length, leads_to }
+
+pub const tick = 50ms
+pub const mph = 1000
+
+// How long a brake grips after it's squeezed.
+const squeeze_ticks = 5
+
+// A brake pulls equally hard on every car, so it slows a heavy one less. This is tons times the
+// speed that's lost in a tick.
+const brake_force = 6400
+
+pub type Speed = Int where it >= 0
+
+// `drag` is the speed that's lost in a tick on level ground. Heavy cars roll farther.
+pub table Weight | tons: Int | drag: Int {
+  light          | 40        | 24
+  medium         | 55        | 20
+  heavy          | 70        | 17
+}
+
+// `number` is the car's place in the order that they come over the hump, counted from 1.
+pub data Car { number: Int, train: Track, weight: Weight }
+
+// The cars are listed from the front. `nose` is the first one's position, and `line` is its line.
+pub data Cut { cars: List<Car>, line: Line, nose: Int, speed: Speed } where cars.size > 0
+
+// How many more ticks each junction's brake will grip for.
+pub type Brakes { ticks_left: [Size; 3] = [0; 3] }
+
+pub fn Brakes.new() -> Brakes { Brakes {} }
+
+pub fn Brakes.squeeze(edit self, junction: Junction) { @ticks_left[Int(junction)] = squeeze_ticks }
+
+pub fn Brakes.is_gripping(self, junction: Junction) -> Bool { @ticks_left[Int(junction)] > 0 }
+
+pub fn Brakes.advance(edit self) {
+  for edit ticks in @ticks_left {
+    if ticks > 0 { ticks -= 1 }
+  }
+}
+
+pub fn Cut.length(self) -> Int { @cars.size * car_length }
+
+pub fn Cut.tail(self) -> Int { @nose - @length() }
+
+pub fn Cut.tons(self) -> Int { @cars.sum(car => car.weight.tons) }
+
+// Whether the cut is coupled to the engine at the end of its track.
+pub fn Cut.is_home(self) -> Bool { @nose == layout.track_end }
+
+// The speed that a car gains in a tick from the slope under its middle.
+fn slope(middle: Int) -> Int {
+  if middle < layout.hump_foot { 230 } else if middle < layout.level_from { 32 } else { 0 }
+}
+
+// Whether any part of the car whose nose is at `nose` is in this junction's brake. `line` is the
+// line of its cut.
+pub fn is_in_brake(line: Line, nose: Int, junction: Junction) -> Bool {
+  leads_to(junction.approach, line)
+    and nose > junction.brake_at
+    and nose - car_length < junction.brake_at + layout.brake_length
+}
+
+// The cut's speed after one more tick, if it doesn't touch anything.
+pub fn Cut.next_speed(self, brakes: Brakes) -> Speed {
+  if @is_home() { return 0 }
+
+  var force = 0
+  for place, car in @cars {
+    nose = @nose - place * car_length
+    force += car.weight.tons * (slope(nose - car_length / 2) - car.weight.drag)
+    for junction in Junction.all {
+      if brakes.is_gripping(junction) and is_in_brake(@line, nose, junction) {
+        force -= brake_force
+      }
+    }
+  }
+
+  // Drag and brakes can stop a car, but never push it backward.
+  max(@speed + force / @tons(), 0)
+}
