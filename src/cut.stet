@@ -52,6 +52,13 @@ pub fn Cut.tons(self) -> Int { @cars.sum(car => car.weight.tons) }
 // Whether the cut is coupled to the engine at the end of its track.
 pub fn Cut.is_home(self) -> Bool { @nose == layout.track_end }
 
+// Whether any part of the cut is on this junction's switch.
+pub fn Cut.is_on_switch(self, junction: Junction) -> Bool {
+  leads_to(junction.approach, @line)
+    and @nose > junction.switch_at
+    and @tail() < junction.switch_at + layout.switch_length
+}
+
 // The speed that a car gains in a tick from the slope under its middle.
 fn slope(middle: Int) -> Int {
   if middle < layout.hump_foot { 230 } else if middle < layout.level_from { 32 } else { 0 }

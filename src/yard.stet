@@ -1,0 +1,96 @@
+// The yard during a shift: where every car is, and the only ways that this can change.
+import ./cut { Brakes, Car, Cut, Speed, Weight }
+import ./layout { Junction, Switches, Track, car_length, leads_to, track_end }
+
+// A car rolls free once its middle is over the crest, which is when its nose is here.
+const release_at = layout.crest + car_length / 2
+
+pub data Waybill { train: Track, weight: Weight }
+
+// The time between one car and the next, in ticks.
+pub type Headway = Int where 1 <= it <= car_length
+
+pub type Yard {
+  // All of the shift's cars. The first `humped` of them have been let go.
+  pub readonly cars: List<Car>,
+  pub readonly humped: Size = 0,
+  // The nose of the next car to be let go.
+  pub readonly pushed_to: Int = release_at - car_length,
+  push_speed: Speed,
+  // The cars that have been let go, earliest first.
+  pub readonly cuts: List<Cut> = [],
+  pub readonly switches: Switches = Switches {},
+  pub readonly brakes: Brakes = Brakes.new(),
+}
+
+pub fn Yard.new(waybills: [Waybill], headway: Headway) -> Yard {
+  var cars = List<Car>()
+  for at, waybill in waybills {
+    cars.push(Car { number: at + 1, train: waybill.train, weight: waybill.weight })
+  }
+
+  Yard { cars, push_speed: car_length / headway }
+}
+
+pub fn Yard.waiting(self) -> [Car] { @cars[@humped..] }
+
+pub fn Yard.is_locked(self, junction: Junction) -> Bool {
+  @cuts.any(cut => cut.is_on_switch(junction))
+}
+
+// Returns false, and does nothing, if a car is on the switch.
+pub fn Yard.throw(edit self, junction: Junction) -> Bool {
+  if @is_locked(junction) { return false }
+  @switches.flip(junction)
+  true
+}
+
+pub fn Yard.squeeze(edit self, junction: Junction) { @brakes.squeeze(junction) }
+
+// Moves everything on by one tick. Earlier cuts go first, so each rolls up to where the one ahead
+// of it is now.
+pub fn Yard.advance(edit self) {
+  for at in 0..@cuts.size { @roll(at) }
+  @push()
+  @brakes.advance()
+}
+
+// Moves a cut as far as its speed takes it, or until it touches something.
+fn Yard.roll(edit self, at: Size) {
+  speed = @cuts[at].next_speed(@brakes)
+  nose = min(@cuts[at].nose + speed, @clear_until(at))
+  line = @switches.follow(@cuts[at].line, nose)
+  @cuts[at] = Cut { ..@cuts[at], line, nose, speed }
+}
+
+// Where a cut would first touch something, as the switches are set now.
+fn Yard.clear_until(self, at: Size) -> Int {
+  bound_for = @switches.follow(@cuts[at].line, track_end)
+  var clear = track_end
+  for ahead in @cuts[..at] {
+    if leads_to(ahead.line, bound_for) { clear = min(clear, ahead.tail()) }
+  }
+
+  clear
+}
+
+// The hump's engine waits while there's a car in its way.
+fn Yard.can_push(self) -> Bool {
+  @humped < @cars.size and @cuts.all(cut => cut.tail() > @pushed_to + @push_speed)
+}
+
+fn Yard.push(edit self) {
+  if not @can_push() { return }
+  @pushed_to += @push_speed
+  if @pushed_to < release_at { return }
+
+  @cuts.push(Cut { cars: [@cars[@humped]], line: :lead, nose: @pushed_to, speed: @push_speed })
+  @humped += 1
+  @pushed_to -= car_length
+}
+
+// Whether nothing more can happen: every car is at rest with the brakes off, and either the last
+// has been let go or the cars have backed up to the hump.
+pub fn Yard.is_over(self) -> Bool {
+  not @can_push() and @cuts.all(cut => cut.speed == 0 and cut.next_speed(Brakes.new()) == 0)
+}

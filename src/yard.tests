@@ -1,0 +1,88 @@
+const six_seconds = 120
+
+fn yard_of(weights: [Weight], headway: Headway = six_seconds) -> Yard {
+  Yard.new(weights.map(weight => Waybill { train: :a, weight }), headway)
+}
+
+fn Yard.run_until(edit self, is_done: fn(Yard) -> Bool) {
+  for _ in 0..20_000 {
+    if is_done(self) { return }
+    @advance()
+  }
+
+  panic("it never happened")
+}
+
+fn Yard.finish(edit self) { @run_until(yard => yard.is_over()) }
+
+test "cars are let go one headway apart, in order" {
+  var yard = yard_of([:light, :heavy], 100)
+  for _ in 0..199 { yard.advance() }
+  expect yard.humped == 1 and yard.waiting().map(car => car.number) == [2]
+  yard.advance()
+  expect yard.cuts.map(cut => cut.cars[0].weight) == [:light, :heavy]
+}
+
+test "a switch is locked from when a car's nose reaches it until its tail is clear" {
+  var yard = yard_of([:medium])
+  yard.run_until(now => now.humped == 1)
+  while not yard.is_over() {
+    nose = yard.cuts[0].nose
+    var trial = copy yard
+    is_on_it = 22 * layout.cell < nose < 28 * layout.cell
+    expect trial.throw(:first) == not is_on_it
+    expect (trial.switches == yard.switches) == is_on_it
+    yard.advance()
+  }
+}
+
+test "a car on one branch doesn't lock the switch of the other" {
+  var yard = yard_of([:medium])
+  yard.run_until(now => now.is_locked(:upper))
+  expect yard.throw(:lower) and yard.throw(:first) and not yard.throw(:upper)
+}
+
+test "a switch that's thrown between two cars parts them" {
+  var yard = yard_of([:medium, :medium])
+  yard.run_until(now => now.is_locked(:upper))
+  expect yard.throw(:first) and yard.throw(:lower)
+  yard.finish()
+  expect yard.cuts.map(cut => cut.line) == [:a, :d]
+}
+
+test "a switch that's thrown at the last moment still steers the car" {
+  var yard = yard_of([:heavy])
+  loop {
+    var next = copy yard
+    next.advance()
+    if next.is_locked(:first) { break }
+    yard = next
+  }
+
+  expect yard.throw(:first)
+  yard.finish()
+  expect yard.cuts[0].line == :c
+}
+
+// One brake isn't enough to stop a heavy car.
+test "the shift isn't over while the brakes hold a car" {
+  var yard = yard_of([each(Weight.all)])
+  for _ in 0..2000 {
+    yard.squeeze(:first)
+    yard.squeeze(:upper)
+    yard.advance()
+  }
+
+  expect yard.cuts[0].speed == 0 and not yard.is_over()
+}
+
+test "a car that's been stopped anywhere before the level still clears the last switch" {
+  var yard = yard_of([each(Weight.all)])
+  column = each(12..44)
+  yard.run_until(now => now.humped == 1 and now.cuts[0].nose >= column * layout.cell)
+  yard.cuts[0].speed = 0
+  yard.finish()
+  expect yard.cuts[0].line == :a and not yard.is_locked(:upper)
+}
+
+test "a shift with no cars is over at once" { expect yard_of([]).is_over() }
