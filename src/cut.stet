@@ -90,3 +90,10 @@ pub fn Cut.next_speed(self, brakes: Brakes) -> Speed {
   // Drag and brakes can stop a car, but never push it backward.
   max(@speed + force / @tons(), 0)
 }
+
+// Couples `behind` to this cut's tail. They share their momentum, unless an engine holds them.
+pub fn Cut.attach(edit self, behind: Cut) {
+  momentum = @tons() * @speed + behind.tons() * behind.speed
+  @speed = if @is_home() { 0 } else { momentum / (@tons() + behind.tons()) }
+  @cars.extend(behind.cars)
+}

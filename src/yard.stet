@@ -1,4 +1,5 @@
 // The yard during a shift: where every car is, and the only ways that this can change.
+import ./contact { Contact }
 import ./cut { Brakes, Car, Cut, Speed, Weight }
 import ./layout { Junction, Switches, Track, car_length, leads_to, track_end }
 
@@ -21,6 +22,7 @@ pub type Yard {
   pub readonly cuts: List<Cut> = [],
   pub readonly switches: Switches = Switches {},
   pub readonly brakes: Brakes = Brakes.new(),
+  pub readonly contacts: List<Contact> = [],
 }
 
 pub fn Yard.new(waybills: [Waybill], headway: Headway) -> Yard {
@@ -50,17 +52,28 @@ pub fn Yard.squeeze(edit self, junction: Junction) { @brakes.squeeze(junction) }
 // Moves everything on by one tick. Earlier cuts go first, so each rolls up to where the one ahead
 // of it is now.
 pub fn Yard.advance(edit self) {
-  for at in 0..@cuts.size { @roll(at) }
+  var at = 0
+  while at < @cuts.size {
+    @roll(at)
+    if @cut_touched_by(at) is some(ahead) { @couple(ahead, at) } else { at += 1 }
+  }
+
   @push()
   @brakes.advance()
 }
 
 // Moves a cut as far as its speed takes it, or until it touches something.
 fn Yard.roll(edit self, at: Size) {
+  if @cuts[at].is_home() { return }
+
   speed = @cuts[at].next_speed(@brakes)
   nose = min(@cuts[at].nose + speed, @clear_until(at))
   line = @switches.follow(@cuts[at].line, nose)
   @cuts[at] = Cut { ..@cuts[at], line, nose, speed }
+  if nose == track_end {
+    @contacts.push(contact_of(@cuts[at], 0))
+    @cuts[at].speed = 0
+  }
 }
 
 // Where a cut would first touch something, as the switches are set now.
@@ -73,6 +86,24 @@ fn Yard.clear_until(self, at: Size) -> Int {
 
   clear
 }
+
+fn Yard.cut_touched_by(self, at: Size) -> Size? {
+  behind = @cuts[at]
+  @cuts[..at].find_where(ahead => leads_to(behind.line, ahead.line) and ahead.tail() == behind.nose)
+}
+
+fn Yard.couple(edit self, ahead: Size, at: Size) {
+  behind = @cuts.remove(at)
+  @contacts.push(contact_of(behind, @cuts[ahead].speed))
+  @cuts[ahead].attach(behind)
+}
+
+fn contact_of(behind: Cut, speed_ahead: Speed) -> Contact {
+  closing_speed = (behind.speed - speed_ahead).abs()
+  Contact { car: behind.cars[0], closing_speed, line: behind.line, position: behind.nose }
+}
+
+pub fn Yard.crates_broken(self) -> Int { @contacts.sum(contact => contact.crates()) }
 
 // The hump's engine waits while there's a car in its way.
 fn Yard.can_push(self) -> Bool {

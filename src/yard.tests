@@ -1,3 +1,5 @@
+import ./cut { mph }
+
 const six_seconds = 120
 
 fn yard_of(weights: [Weight], headway: Headway = six_seconds) -> Yard {
@@ -86,3 +88,72 @@ test "a car that's been stopped anywhere before the level still clears the last 
 }
 
 test "a shift with no cars is over at once" { expect yard_of([]).is_over() }
+
+fn numbers(cut: Cut) -> List<Int> { cut.cars.map(car => car.number) }
+
+// Puts medium cars on track A, each at a column and a speed, with the first one in front.
+fn placed(cars: [(Int, Speed)]) -> Yard {
+  var yard = yard_of(cars.map(_ => Weight.medium))
+  yard.humped = cars.size
+  for at, (column, speed) in cars {
+    yard.cuts.push(Cut { cars: [yard.cars[at]], line: :a, nose: column * layout.cell, speed })
+  }
+
+  yard
+}
+
+test "a car that's never braked reaches the engine too fast" {
+  var yard = yard_of([each(Weight.all)])
+  yard.finish()
+  expect yard.cuts[0].is_home() and yard.contacts.size == 1 and yard.crates_broken() > 0
+}
+
+test "a car that's braked too much stops short" {
+  var yard = placed([(50, 3 * mph)])
+  yard.finish()
+  expect not yard.cuts[0].is_home() and yard.contacts.is_empty()
+}
+
+test "cars couple in the order that they arrive, and each meets a shorter track" {
+  var yard = yard_of([:heavy, :light, :medium])
+  yard.finish()
+  expect yard.cuts.map(cut => numbers(cut)) == [[1, 2, 3]]
+  expect yard.contacts.map(contact => contact.position / layout.cell) == [72, 68, 64]
+}
+
+test "two fast cars that differ by a walking pace couple without damage" {
+  var yard = placed([(50, 9 * mph), (45, 13 * mph)])
+  yard.run_until(now => now.contacts.size == 1)
+  expect yard.contacts[0].closing_speed == 4 * mph and yard.crates_broken() == 0
+  expect yard.cuts.size == 1 and yard.cuts[0].speed > 10 * mph
+
+  // They then hit the engine as one.
+  yard.finish()
+  expect yard.contacts.map(contact => contact.car.number) == [2, 1] and yard.crates_broken() > 0
+}
+
+test "a stranded car can be knocked home by the next one" {
+  var yard = placed([(71, 0), (66, 4 * mph)])
+  yard.finish()
+  expect yard.cuts.size == 1 and yard.cuts[0].is_home() and yard.crates_broken() == 0
+}
+
+test "a car that catches another before a switch is dragged the same way" {
+  var yard = yard_of([:light, :heavy], 60)
+  while yard.contacts.is_empty() {
+    yard.squeeze(:first)
+    yard.advance()
+  }
+
+  yard.run_until(now => now.is_locked(:first))
+  while not yard.throw(:first) { yard.advance() }
+  expect yard.cuts[0].tail() >= 24 * layout.cell
+  yard.finish()
+  expect yard.cuts.map(cut => (cut.line, numbers(cut))) == [(:a, [1, 2])]
+}
+
+test "cars that all go to one track back up to the hump, which ends the shift" {
+  var yard = yard_of(List.filled(24, Weight.heavy))
+  yard.finish()
+  expect not yard.waiting().is_empty() and yard.is_locked(:first) and yard.is_locked(:upper)
+}
