@@ -91,6 +91,9 @@ pub fn Cut.next_speed(self, brakes: Brakes) -> Speed {
   max(@speed + force / @tons(), 0)
 }
 
+// Whether the cut has stopped, and wouldn't move even with every brake off.
+pub fn Cut.is_at_rest(self) -> Bool { @speed == 0 and @next_speed(Brakes.new()) == 0 }
+
 // Couples `behind` to this cut's tail. They share their momentum, unless an engine holds them.
 pub fn Cut.attach(edit self, behind: Cut) {
   momentum = @tons() * @speed + behind.tons() * behind.speed

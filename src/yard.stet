@@ -120,8 +120,6 @@ fn Yard.push(edit self) {
   @pushed_to -= car_length
 }
 
-// Whether nothing more can happen: every car is at rest with the brakes off, and either the last
+// Whether nothing more can happen: every car is at rest, and either the last
 // has been let go or the cars have backed up to the hump.
-pub fn Yard.is_over(self) -> Bool {
-  not @can_push() and @cuts.all(cut => cut.speed == 0 and cut.next_speed(Brakes.new()) == 0)
-}
+pub fn Yard.is_over(self) -> Bool { not @can_push() and @cuts.all(cut => cut.is_at_rest()) }
