@@ -47,6 +47,9 @@ pub fn Cut.length(self) -> Int { @cars.size * car_length }
 
 pub fn Cut.tail(self) -> Int { @nose - @length() }
 
+// The position of one car's nose. The first car's place is 0.
+pub fn Cut.nose_of(self, place: Size) -> Int { @nose - place * car_length }
+
 pub fn Cut.tons(self) -> Int { @cars.sum(car => car.weight.tons) }
 
 // Whether the cut is coupled to the engine at the end of its track.
@@ -78,7 +81,7 @@ pub fn Cut.next_speed(self, brakes: Brakes) -> Speed {
 
   var force = 0
   for place, car in @cars {
-    nose = @nose - place * car_length
+    nose = @nose_of(place)
     force += car.weight.tons * (slope(nose - car_length / 2) - car.weight.drag)
     for junction in Junction.all {
       if brakes.is_gripping(junction) and is_in_brake(@line, nose, junction) {

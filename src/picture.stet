@@ -1,0 +1,174 @@
+// Draws the yard from above, with the hump in profile.
+import extra/tui { Frame, Run, Style }
+import ./cut { Car, Cut }
+import ./forecast { Arrival }
+import ./layout { Junction, Line, Side, Track, car_length, cell, leads_to, track_end }
+import ./look
+import ./report
+import ./yard { Yard }
+
+pub const columns = 80
+pub const rows = 16
+
+const lead_row = 8
+const hump_top = 9  // The last column before the rails fall away.
+const hump_height = 2
+const cars_previewed = 4
+
+const rising_rail = "\u{2571}"
+const falling_rail = "\u{2572}"
+
+const live_rail = Style { bold: true }
+const idle_rail = Style { color: :numbered(240) }
+const grass = Style { color: :green, dim: true }
+
+pub fn draw(yard: Yard) -> Frame {
+  var frame = Frame.new((columns, rows))
+  draw_rails(edit frame, yard)
+  for junction in Junction.all {
+    draw_brake(edit frame, yard, junction)
+    draw_switch(edit frame, yard, junction)
+  }
+
+  for track in Track.all { draw_engine(edit frame, report.train_on(yard, track)) }
+  draw_broken_crates(edit frame, yard)
+  draw_waiting(edit frame, yard)
+
+  // The cars go on last, so that no tag can hide one.
+  for at, arrival in forecast.arrivals(yard) { draw_tags(edit frame, yard.cuts[at], arrival) }
+  for cut in yard.cuts {
+    for place, car in cut.cars { draw_car(edit frame, car, cut.line, cut.nose_of(place)) }
+  }
+
+  frame
+}
+
+// How many rows each branch moves away from its switch.
+fn spread(junction: Junction) -> Int {
+  if junction is :first { 4 } else { 2 }
+}
+
+fn direction(side: Side) -> Int {
+  if side is :up { -1 } else { 1 }
+}
+
+// The row that the rails to `line` are on, at this column.
+fn row_at(line: Line, column: Int) -> Int {
+  var row = lead_row - hump_height + (column - hump_top).clamp(0, hump_height)
+  for junction in Junction.all {
+    for side in Side.all {
+      if not leads_to(junction.exit(side), line) { continue }
+      row += direction(side) * (column - junction.switch_at / cell).clamp(0, spread(junction))
+    }
+  }
+
+  row
+}
+
+// The route that a car from the hump would take stands out from the rest.
+fn draw_rails(edit frame: Frame, yard: Yard) {
+  for depth in 1..=hump_height {
+    frame.put(0, lead_row - hump_height + depth, "░".repeat(hump_top + depth), grass)
+  }
+
+  for track in Track.all { draw_route(edit frame, track.line, idle_rail, "─") }
+  draw_route(edit frame, yard.switches.follow(:lead, track_end), live_rail, "━")
+}
+
+fn draw_route(edit frame: Frame, line: Line, style: Style, straight: Str) {
+  for column in 0..track_end / cell {
+    row = row_at(line, column)
+    rise = row_at(line, column - 1) - row_at(line, column + 1)
+    rail = if rise == 2 { rising_rail } else if rise == -2 { falling_rail } else { straight }
+    frame.put(column, row, rail, style)
+  }
+}
+
+fn draw_brake(edit frame: Frame, yard: Yard, junction: Junction) {
+  column = junction.brake_at / cell
+  row = row_at(junction.approach, column)
+  is_gripping = yard.brakes.is_gripping(junction)
+  (jaw, style) = if is_gripping { ("█", look.bad) } else { ("▒", look.plain) }
+  frame.put(column, row, jaw.repeat(layout.brake_length / cell), style)
+
+  // A car hides the jaws, so the label lights up too.
+  label = "{look.brake_key(junction)} {if is_gripping { "BRAKE" } else { "brake" }}"
+  frame.put(column, row + 1, label, Style { ..style, reverse: is_gripping })
+}
+
+fn draw_switch(edit frame: Frame, yard: Yard, junction: Junction) {
+  column = junction.switch_at / cell
+  row = row_at(junction.approach, column)
+  side = yard.switches.side(junction)
+  is_locked = yard.is_locked(junction)
+  style = if is_locked { look.bad } else { look.warning }
+  (blade, arrow) = if side is :up { (rising_rail, "▲") } else { (falling_rail, "▼") }
+
+  frame.put(column, row, "●", style)
+  frame.put(column + 1, row + direction(side), blade, style)
+  frame.put(column + 1, row - direction(side), " ", look.plain)
+  label = "{arrow} {look.switch_key(junction)} {if is_locked { "locked" } else { "switch" }}"
+  frame.put(column + 4, row, label, style)
+}
+
+fn draw_engine(edit frame: Frame, train: report.Train) {
+  column = track_end / cell
+  row = row_at(train.track.line, column)
+  frame.put(column, row - 1, "▄▄   ▗▖", look.ink(train.track))
+  frame.put(column, row, " {train.track.town} ", look.paint(train.track))
+  frame.append("▙", look.ink(train.track))
+  if train.is_complete() {
+    frame.put(column, row + 1, "✓ ready", look.good)
+  } else {
+    frame.put(column + 1, row + 1, "{train.delivered()} of {train.booked}", look.faint)
+  }
+}
+
+// They stay beside the track where they fell.
+fn draw_broken_crates(edit frame: Frame, yard: Yard) {
+  for contact in yard.contacts.filter(each => each.crates() > 0) {
+    column = contact.position / cell - 2
+    frame.put(column, row_at(contact.line, column) + 1, "*{contact.crates()}", look.bad)
+  }
+}
+
+fn draw_waiting(edit frame: Frame, yard: Yard) {
+  list_row = lead_row + 3
+  if not yard.waiting().is_empty() { frame.put(1, list_row, "Next over the hump", look.faint) }
+  for place, car in yard.waiting().first_items(cars_previewed) {
+    draw_car(edit frame, car, :lead, yard.pushed_to - place * car_length)
+    details = Run { text: " {car.weight.tons} t, {car.train.town}" }
+    frame.put_row(1, list_row + 1 + place, [look.car(car), details])
+  }
+}
+
+// The first column of the car whose nose is here, and the row that its middle is on.
+fn car_cell(line: Line, nose: Int) -> (Int, Int) {
+  column = (nose - car_length).floor_div(cell)
+  (column, row_at(line, column + car_length / cell / 2))
+}
+
+fn draw_car(edit frame: Frame, car: Car, line: Line, nose: Int) {
+  (column, row) = car_cell(line, nose)
+  frame.put_row(column, row, [look.car(car)])
+}
+
+// Above a cut goes how it's going to arrive, and above each misrouted car a cross.
+fn draw_tags(edit frame: Frame, cut: Cut, arrival: Arrival?) {
+  for place, car in reverse cut.cars {
+    (column, row) = car_cell(cut.line, cut.nose_of(place))
+    var runs = List<Run>()
+    if place == 0 and not cut.is_home() { runs.push(tag(arrival)) }
+    if report.fate(cut, car) is :misrouted { runs.push(Run { text: " ✗", style: look.bad }) }
+    frame.put_row(column, row - 1, runs)
+  }
+}
+
+pub fn tag(arrival: Arrival?) -> Run {
+  expected = arrival else return Run { text: "stuck", style: look.warning }
+  match expected {
+    :short => Run { text: "short", style: look.warning }
+    :gentle(speed) => Run { text: "{look.speed(speed)}✓", style: look.good }
+    :hard(speed) => Run { text: "{look.speed(speed)}!", style: look.bad }
+  }
+}
