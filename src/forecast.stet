@@ -15,7 +15,7 @@ pub fn arrivals(yard: Yard) -> List<Arrival?> {
   for cut in yard.cuts {
     line = likely_track(yard, cut)
     edit clear = clear_until.get_or_insert(line, track_end)
-    last = coast(Cut { ..cut, line }, yard.brakes, clear)
+    last = coast(cut, line, yard.brakes, clear)
     all.push(if cut.is_at_rest() { none } else { arrival(last, clear) })
     clear = last.tail()
   }
@@ -28,8 +28,9 @@ fn likely_track(yard: Yard, cut: Cut) -> Line {
   if leads_to(cut.line, own) { own } else { yard.switches.follow(cut.line, track_end) }
 }
 
-// Rolls a cut by itself until it stops or reaches `clear`.
-fn coast(take cut: Cut, take brakes: Brakes, clear: Int) -> Cut {
+// Rolls a cut by itself along `line`, until it stops or reaches `clear`.
+fn coast(start: Cut, line: Line, brakes_at_start: Brakes, clear: Int) -> Cut {
+  var cut = Cut { ..start, line }, brakes = copy brakes_at_start
   while cut.nose < clear and not cut.is_at_rest() {
     cut.speed = cut.next_speed(brakes)
     cut.nose = min(cut.nose + cut.speed, clear)

@@ -66,13 +66,14 @@ pub fn Yard.advance(edit self) {
 fn Yard.roll(edit self, at: Size) {
   if @cuts[at].is_home() { return }
 
-  speed = @cuts[at].next_speed(@brakes)
-  nose = min(@cuts[at].nose + speed, @clear_until(at))
-  line = @switches.follow(@cuts[at].line, nose)
-  @cuts[at] = Cut { ..@cuts[at], line, nose, speed }
-  if nose == track_end {
-    @contacts.push(contact_of(@cuts[at], 0))
-    @cuts[at].speed = 0
+  clear = @clear_until(at)
+  edit cut = @cuts[at]
+  cut.speed = cut.next_speed(@brakes)
+  cut.nose = min(cut.nose + cut.speed, clear)
+  cut.line = @switches.follow(cut.line, cut.nose)
+  if cut.is_home() {
+    @contacts.push(contact_of(cut, 0))
+    cut.speed = 0
   }
 }
 
