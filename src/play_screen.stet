@@ -1,0 +1,74 @@
+// The screen during a shift: the score, the yard and the radio.
+import extra/term_ui as ui
+import extra/tui { Run }
+import ./contact { Contact }
+import ./cut { tick }
+import ./game { Game, News }
+import ./layout { Junction }
+import ./look
+import ./picture
+import ./report { Report }
+
+pub fn show(game: Game) {
+  score_line(game)
+  ui.canvas(height: :fixed(picture.rows), (edit frame) => {
+    frame.put_frame(0, 0, picture.draw(game.yard))
+  })
+
+  ui.separator()
+  ui.canvas((edit frame) => {
+    for row, item in game.news { frame.put_row(1, row, radio_line(item)) }
+  })
+}
+
+// Runs the clock, and takes the keys that work the yard.
+pub fn control(edit game: Game) {
+  if ui.every("tick", tick) { game.advance() }
+  for junction in Junction.all {
+    if ui.is_pressed(:char(look.switch_key(junction))) { game.throw(junction) }
+    if ui.is_pressed(:char(look.brake_key(junction))) { game.squeeze(junction) }
+  }
+}
+
+fn score_line(game: Game) {
+  score = Report.new(game.yard)
+  ui.styled_text([
+    Run { text: " {game.shift.title} shift", style: look.bold },
+    Run { text: "   Cars {game.yard.humped}/{game.yard.cars.size}" },
+    Run { text: "   Trains {score.trains_completed()}/{score.trains.size}" },
+    faults("   Misrouted", score.misrouted.size),
+    faults("   Crates broken", score.crates_broken),
+  ])
+}
+
+fn faults(title: Str, count: Int) -> Run {
+  Run { text: "{title} {count}", style: if count == 0 { look.plain } else { look.bad } }
+}
+
+fn radio_line(item: News) -> List<Run> {
+  match item {
+    :coupled(contact) => [look.car(contact.car), coupling(contact)]
+    :misrouted(stray) => [
+      look.car(stray.car),
+      Run { text: " took the wrong turn for {stray.car.train.town}.", style: look.bad },
+    ]
+    :stranded(car) => [
+      look.car(car),
+      Run { text: " stopped short. The next car may nudge it home.", style: look.warning },
+    ]
+    :completed(track) => [Run { text: "The {track.town} train is complete!", style: look.good }]
+    :switch_locked(junction) => [
+      Run {
+        text: "Switch {look.switch_key(junction)} can't move while a car is on it.",
+        style: look.warning,
+      },
+    ]
+  }
+}
+
+fn coupling(contact: Contact) -> Run {
+  speed = look.speed(contact.closing_speed)
+  if contact.crates() == 0 { return Run { text: " coupled gently, at {speed} mph." } }
+  crates = contact.crates().with_noun("crate", "crates")
+  Run { text: " hit at {speed} mph and broke {crates}!", style: look.bad }
+}
