@@ -1,0 +1,82 @@
+// The list at the end of a shift.
+import extra/term_ui as ui
+import extra/tui { Run }
+import ./contact { Contact }
+import ./cut { Car }
+import ./game { Game }
+import ./layout { Line, Track }
+import ./look
+import ./report { Report, Stray, Train }
+
+const entries_width = 76
+const entry_gap = 2
+
+pub fn show(game: Game) {
+  list = Report.new(game.yard)
+  ui.panel("End of the {game.shift.title.lower_ascii()} shift", height: :fill, () => {
+    ui.label("Trains completed: {list.trains_completed()} of {list.trains.size}", style: look.bold)
+    for train in list.trains { ui.styled_text(train_line(train)) }
+    ui.label("")
+
+    section("Cars misrouted", list.misrouted.size, list.misrouted.map(stray => stray_entry(stray)))
+    section("Cars stranded", list.stranded.size, list.stranded.map(car => car_entry(car)))
+    section("Crates broken", list.crates_broken, list.crashes.map(crash => crash_entry(crash)))
+
+    ui.spacer()
+    ui.styled_text([verdict(list)])
+  })
+}
+
+// The engine comes first, and then its cars in the order that they arrived.
+fn train_line(train: Train) -> List<Run> {
+  (mark, style) = if train.is_complete() { ("✓", look.good) } else { ("✗", look.bad) }
+  var runs: List<Run> = [
+    Run { text: " {mark} {train.delivered()}/{train.booked} ", style },
+    Run { text: " {train.track.town} ", style: look.paint(train.track) },
+  ]
+  for car in train.coupled { runs.push(look.car(car)) }
+  runs
+}
+
+fn car_entry(car: Car) -> Text { "#{car.number} {car.train.letter}" }
+
+fn stray_entry(stray: Stray) -> Text { "{car_entry(stray.car)}→{place(stray.line)}" }
+
+fn crash_entry(crash: Contact) -> Text {
+  "#{crash.car.number}: {crash.crates()} at {look.speed(crash.closing_speed)} mph"
+}
+
+// A car can also end up short of every track, behind one that has overflowed.
+fn place(line: Line) -> Str {
+  Track.all.first_where(track => track.line == line)?.letter else "jam"
+}
+
+// The entries are set in columns, as many to a row as will fit.
+fn section(title: Str, total: Int, entries: [Text]) {
+  ui.label("{title}: {total}", style: if total == 0 { look.bold } else { look.bad })
+  widest = entries.map(entry => entry.char_count()).max() else return
+  for row in entries.chunks(entries_width / (widest + entry_gap)) {
+    ui.label("  " + row.map(entry => entry.pad_end(widest + entry_gap)).join(""))
+  }
+}
+
+fn verdict(list: Report) -> Run {
+  if list.waiting > 0 {
+    left = list.waiting.with_noun("car", "cars")
+    return Run { text: "The yard backed up to the hump, with {left} still to go.", style: look.bad }
+  }
+
+  if list.is_faultless() {
+    return Run { text: "A faultless shift. Not so much as an egg was cracked.", style: look.good }
+  }
+
+  advice = if not list.misrouted.is_empty() {
+    "Set each switch as soon as the car before has cleared it."
+  } else if not list.stranded.is_empty() {
+    "Stop braking once the tag turns green. Light cars need only a touch."
+  } else {
+    "Every train is made up. Heavy cars need both brakes as the tracks fill."
+  }
+
+  Run { text: advice, style: look.warning }
+}
