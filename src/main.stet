@@ -6,7 +6,7 @@ import io
 import screen_io { ScreenIo }
 import terminal
 import extra/term_ui as ui
-import ./game { Game }
+import ./app { App }
 import ./view
 
 // Brake free-rolling freight cars and flip switches between them, so that each reaches its own
@@ -21,10 +21,10 @@ Options is cli.Cli { seed as "--seed N" }
 const time_to_stop = 5s
 
 // Takes over the terminal, runs the view until it ends, and then puts the terminal back.
-fn run_on_screen(edit game: Game) -> ui.Ending {
+fn run_on_screen(edit app: App) -> ui.Ending {
   (ending, received) = terminal.full_screen(time_to_stop, screen => with ScreenIo = screen.io() {
     ui.run(
-      edit game,
+      edit app,
       ui.Options { uses_mouse: false },
       (edit draft, edit provider) => with ui.View = edit provider { view.show(edit draft) },
     )
@@ -37,8 +37,8 @@ fn run_on_screen(edit game: Game) -> ui.Ending {
 
 fn main() -> u8 {
   options = cli.read<Options>("hump") catch e { return cli.report(e) }
-  var game = Game.new(:day, options.seed else Random.bytes(8).load_le64(0))
-  ending = run_on_screen(edit game) catch e {
+  var app = App { seed: options.seed else Random.bytes(8).load_le64(0) }
+  ending = run_on_screen(edit app) catch e {
     return io.report(1, "hump: can't use the terminal: {e}")
   }
 

@@ -13,10 +13,10 @@ with Env = FakeEnv.new(),
 test "q quits, and the terminal is put back" {
   // If the q were lost, the program would rightly keep running.
   run_as_written()
-  Stdin.after(1s, "s")
-  Stdin.after(2s, "q")
+  Stdin.after(1s, "1")
+  Stdin.after(2s, "qq")
   expect main() == 0 and Terminal.mode is :normal
-  expect Stdout.out.contains("Day shift")
+  expect Stdout.out.contains("Next over the hump")
 }
 
 test "Ctrl-C isn't a success" {

@@ -1,19 +1,84 @@
 // Which screen is shown, and the keys that lead from one to another.
 import extra/term_ui as ui
-import ./game { Game }
+import ./app { App }
+import ./picture
 import ./play_screen
 import ./report_screen
+import ./shift { Shift }
+import ./title_screen
+
+const screen_rows = 24
 
 // This runs again after every key or timer, so change the state only inside a handler, such as
 // `if ui.is_pressed(…)` or `if ui.every(…)`.
-pub fn show(edit game: Game) {
+pub fn show(edit app: App) {
+  ui.with_size((columns, rows) => {
+    if columns < picture.columns or rows < screen_rows { return too_small() }
+    centered(() => {
+      current_screen(edit app)
+      ui.key_help()
+    })
+  })
+}
+
+fn centered(children: fn()) {
+  ui.spacer()
+  ui.row(height: :fixed(screen_rows), () => {
+    ui.spacer()
+    ui.column(width: :fixed(picture.columns), children)
+    ui.spacer()
+  })
+
+  ui.spacer()
+}
+
+// The clock doesn't run while the yard can't be seen.
+fn too_small() {
+  ui.text(
+    "The yard needs a terminal of {picture.columns} by {screen_rows}. Enlarge it, or press q."
+  )
+  if ui.is_pressed(:char('q')) { ui.quit() }
+}
+
+fn current_screen(edit app: App) {
+  edit game = app.game else return title(edit app)
   if game.yard.is_over() {
     report_screen.show(game)
-  } else {
-    play_screen.control(edit game)
-    play_screen.show(game)
+    return ways_out(edit app)
+  }
+
+  play_screen.show(game)
+  if app.is_paused { return pause_dialog(edit app) }
+
+  play_screen.control(edit game)
+
+  // Q is beside a switch's key, so by itself it doesn't throw the shift away.
+  if ui.is_pressed(:char(' '), help: "pause")
+      or ui.is_pressed(:char('q'))
+      or ui.is_pressed(:escape) {
+    app.is_paused = true
+  }
+}
+
+fn title(edit app: App) {
+  title_screen.show()
+  for shift in Shift.all {
+    if ui.is_pressed(:char(title_screen.shift_key(shift)), help: shift.name) { app.start(shift) }
   }
 
   if ui.is_pressed(:char('q'), help: "quit") { ui.quit() }
-  ui.key_help()
+}
+
+fn pause_dialog(edit app: App) {
+  ui.dialog("pause", "Paused", width: :fixed(60), () => {
+    if ui.is_pressed(:char(' '), help: "resume") or ui.is_pressed(:escape) { app.is_paused = false }
+    ways_out(edit app)
+    ui.key_help()
+  })
+}
+
+fn ways_out(edit app: App) {
+  if ui.is_pressed(:char('r'), help: "retry") { app.retry() }
+  if ui.is_pressed(:char('n'), help: "new shift") { app.leave_shift() }
+  if ui.is_pressed(:char('q'), help: "quit") { ui.quit() }
 }

@@ -1,18 +1,30 @@
 // A Session runs the view with no terminal.
 import ./cut { tick }
 import ./layout { Switches }
+import ./look
+import ./player
+import ./yard { Yard }
 
-type Desk { game: Game, session: ui.Session }
+type Desk { app: App, session: ui.Session }
 
-fn Desk.new() -> Desk {
-  var desk = Desk { game: Game.new(:day, 1), session: ui.Session.new((80, 24)) }
+fn Desk.at_title(size: (Int, Int) = (80, 24)) -> Desk {
+  var desk = Desk { app: App { seed: 1 }, session: ui.Session.new(size) }
   _ = desk.screen()
   desk
 }
 
+// Starts the day shift.
+fn Desk.new() -> Desk {
+  var desk = Desk.at_title()
+  desk.press("1")
+  desk
+}
+
+fn Desk.yard(self) -> Yard { @app.game?.yard else panic("no shift is being played") }
+
 fn Desk.screen(edit self) -> Text {
-  edit game = @game
-  @session.render((edit provider) => with ui.View = edit provider { show(edit game) }).text()
+  edit app = @app
+  @session.render((edit provider) => with ui.View = edit provider { show(edit app) }).text()
 }
 
 fn Desk.press(edit self, keys: Str) {
@@ -43,7 +55,7 @@ test "the left hand's keys throw the switches" {
   )
   var desk = Desk.new()
   desk.press(key)
-  expect desk.game.yard.switches == expected
+  expect desk.yard().switches == expected
 }
 
 test "the right hand's keys squeeze the brakes, which let go by themselves" {
@@ -57,15 +69,94 @@ test "the right hand's keys squeeze the brakes, which let go by themselves" {
 
 test "the radio says why a switch didn't move" {
   var desk = Desk.new()
-  while not desk.game.yard.is_locked(:first) { desk.wait(tick) }
+  while not desk.yard().is_locked(:first) { desk.wait(tick) }
   desk.press("s")
   expect desk.screen().contains("Switch s can't move while a car is on it.")
 }
 
 test "a crash is on the radio and in the score" {
   var desk = Desk.new()
-  while desk.game.yard.contacts.is_empty() { desk.wait(tick) }
-  crates = desk.game.yard.crates_broken()
+  while desk.yard().contacts.is_empty() { desk.wait(tick) }
+  crates = desk.yard().crates_broken()
   expect desk.screen().contains("Crates broken {crates}")
   expect desk.screen().contains("and broke {crates} crates!")
+}
+
+test "the title fits, and each number starts its shift" {
+  (key, heading) = each(("1", "Day shift"), ("2", "Evening shift"), ("3", "Night shift"))
+  var desk = Desk.at_title()
+  expect desk.screen().contains("Night shift: 24 cars, 5 seconds apart")
+  expect not desk.screen().contains("…")
+  desk.press(key)
+  expect desk.screen().contains("{heading}   Cars 0/")
+}
+
+test "a pause stops the clock and the levers, and q alone doesn't end a shift" {
+  var desk = Desk.new()
+  desk.press(each(" ", "q"))
+  before = desk.yard()
+  desk.press("sj")
+  desk.wait(1s)
+  expect desk.screen().contains("Paused") and not desk.session.has_quit()
+  expect desk.yard() == before
+
+  desk.press(" ")
+  desk.wait(1s)
+  expect desk.yard().pushed_to > before.pushed_to
+}
+
+test "a retry has the same cars, and a new shift has others" {
+  var desk = Desk.new()
+  fresh = desk.yard()
+  desk.wait(1s)
+  desk.press(" r")
+  expect desk.yard() == fresh and not desk.screen().contains("Paused")
+  desk.press(" n1")
+  expect desk.yard().cars != fresh.cars and not desk.screen().contains("Paused")
+}
+
+test "the shift waits while the terminal is too small" {
+  var desk = Desk.new()
+  desk.session.resize(each((79, 24), (80, 23)))
+  expect desk.screen().contains("80 by 24")
+  before = desk.yard()
+  desk.wait(1s)
+  expect desk.yard() == before
+
+  desk.session.resize((80, 24))
+  desk.wait(1s)
+  expect desk.yard().pushed_to > before.pushed_to
+}
+
+test "a larger terminal has the same screen in its middle" {
+  var usual = Desk.at_title(), large = Desk.at_title((120, 40))
+  expect large.screen().lines()[9].trim_end()
+    == " ".repeat(20) + usual.screen().lines()[1].trim_end()
+}
+
+test "a whole shift can be won from the keyboard" {
+  var desk = Desk.new()
+  while not desk.yard().is_over() {
+    match player.next_move(desk.yard()) {
+      some(:throw(junction)) => desk.press("{look.switch_key(junction)}")
+      some(:squeeze(junction)) => desk.press("{look.brake_key(junction)}")
+      none => {}
+    }
+
+    desk.wait(tick * player.ticks_per_key)
+  }
+
+  expect desk.screen().contains("A faultless shift.")
+  desk.press("q")
+  expect desk.session.has_quit()
+}
+
+test "no keys at any size make the view panic" (choices: List<u8>, columns: u8, rows: u8) {
+  var desk = Desk.at_title((columns, rows % 64))
+  for choice in choices.first_items(20) {
+    events = desk.session.active_events()
+    if not events.is_empty() { desk.session.send_event(events[choice % events.size]) }
+    desk.wait(tick)
+    expect desk.screen().lines().size <= rows % 64
+  }
 }

@@ -25,13 +25,17 @@ fn main() {
     input_permit: exec.any_input(),
   }
 
-  // To pass arguments, write "{program} ARG" in place of `program`.
   :started(child) = exec.start(program, options) else panic("it didn't start")
   terminal = Exec.stream(child, :input) else panic("it has no terminal")
   var screen = tui.Pane.new(80, 24, 0)
+  wait_for(terminal, edit screen, "GENTLY DOWN THE HUMP")
+  terminal.add("3".bytes)
   wait_for(terminal, edit screen, "▲ s switch")
   terminal.add("s".bytes)
   wait_for(terminal, edit screen, "▼ s switch")
+  wait_for(terminal, edit screen, "Cars 1/24")
+  terminal.add("q".bytes)
+  wait_for(terminal, edit screen, "Paused")
   terminal.add("q".bytes)
 
   // Read to the end, since it can't end while the terminal's buffer is full.

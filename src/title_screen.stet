@@ -1,0 +1,64 @@
+// The first screen, which teaches the game and lists the shifts.
+import extra/term_ui as ui
+import extra/tui { Run }
+import ./contact { walking_pace }
+import ./cut { Car, Weight, mph, tick }
+import ./layout { Junction, Track }
+import ./look
+import ./picture
+import ./shift { Shift }
+
+pub fn show() {
+  ui.column(height: :fill, gap: 1, padding: (3, 1), () => {
+    ui.styled_text([Run { text: "GENTLY DOWN THE HUMP   ", style: look.bold }] + sample_train())
+    ui.text(
+      "Freight cars are pushed over the hump, and roll free. Send each to the train with its letter, and slow it so that it couples at a walking pace: {walking_pace / mph} mph or less."
+    )
+    ui.column(() => {
+      control(junction => look.switch_key(junction), "flip a switch, unless a car is on it")
+      control(junction => look.brake_key(junction), "squeeze a brake for a moment: tap, or hold")
+    })
+
+    ui.column(() => {
+      ui.label("The tag above a car says how it will arrive, if you brake it no more:")
+      legend(picture.tag(:hard(7200)), "too fast, and crates will break")
+      legend(picture.tag(:gentle(3100)), "just right, so leave it be")
+      legend(picture.tag(:short), "too slow to reach its train")
+      ui.label("Heavy cars █ take more braking than light ones ▁, and tracks fill up.")
+    })
+
+    ui.column(() => {
+      for shift in Shift.all { shift_line(shift) }
+    })
+  })
+}
+
+pub table shift_key(shift: Shift) -> Char {
+  :day     => '1'
+  :evening => '2'
+  :night   => '3'
+}
+
+fn sample_train() -> List<Run> {
+  var runs = List<Run>()
+  for at, train in Track.all {
+    runs.push(Run { text: "──", style: look.faint })
+    runs.push(look.car(Car { number: at + 1, train, weight: Weight.all[at % Weight.all.size] }))
+  }
+
+  runs + [Run { text: "──", style: look.faint }]
+}
+
+fn control(key: fn(Junction) -> Char, meaning: Str) {
+  keys = Junction.all.map(junction => "{key(junction)}").join(" ")
+  legend(Run { text: keys, style: look.warning }, meaning)
+}
+
+fn shift_line(shift: Shift) {
+  pace = "{shift.car_count()} cars, {(tick * shift.headway).seconds()} seconds apart"
+  legend(Run { text: "{shift_key(shift)}", style: look.warning }, "{shift.title} shift: {pace}")
+}
+
+fn legend(symbol: Run, meaning: Str) {
+  ui.styled_text([Run { ..symbol, text: "  " + symbol.text.pad_end(8) }, Run { text: meaning }])
+}
