@@ -36,9 +36,9 @@ pub fn ink(track: Track) -> Style { Style { color: color_of(track), bold: true }
 pub fn paint(track: Track) -> Style { Style { ..ink(track), reverse: true } }
 
 pub table load(weight: Weight) -> Str {
-  :light  => "▁"
-  :medium => "▄"
-  :heavy  => "█"
+  :light  => "-"
+  :medium => "="
+  :heavy  => "≡"
 }
 
 pub fn car(shown: Car) -> Run {

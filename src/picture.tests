@@ -17,7 +17,7 @@ fn text_at(yard: Yard, column: Int, row: Int, width: Int) -> Text {
 }
 
 test "the next cars are listed with their weights and trains" {
-  expect draw(one_car(:c, :heavy)).text().contains("[C█] 70 t, Cedar")
+  expect draw(one_car(:c, :heavy)).text().contains("[C≡] 70 t, Cedar")
 }
 
 test "a car is drawn on the track that the switches sent it to, which is marked as the live one" {
@@ -30,7 +30,7 @@ test "a car is drawn on the track that the switches sent it to, which is marked 
   var yard = one_car(track, :medium)
   for junction in thrown { expect yard.throw(junction) }
   yard.roll_to(72)
-  expect text_at(yard, 67, row, 11) == "━[{track.letter}▄] {track.town}"
+  expect text_at(yard, 67, row, 11) == "━[{track.letter}=] {track.town}"
   expect text_at(yard, 72, row + 1, 7) == "✓ ready"
   expect text_at(yard, 70, row + 1, 2) == "*3"
 }

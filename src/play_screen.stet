@@ -2,7 +2,7 @@
 import extra/term_ui as ui
 import extra/tui { Run }
 import ./contact { Contact }
-import ./cut { tick }
+import ./cut { Car, tick }
 import ./game { Game, News }
 import ./layout { Junction }
 import ./look
@@ -47,15 +47,10 @@ fn faults(title: Str, count: Int) -> Run {
 
 fn radio_line(item: News) -> List<Run> {
   match item {
-    :coupled(contact) => [look.car(contact.car), coupling(contact)]
-    :misrouted(stray) => [
-      look.car(stray.car),
-      Run { text: " took the wrong turn for {stray.car.train.town}.", style: look.bad },
-    ]
-    :stranded(car) => [
-      look.car(car),
-      Run { text: " stopped short. The next car may nudge it home.", style: look.warning },
-    ]
+    :coupled(contact) => about(contact.car, coupling(contact))
+    :misrouted(stray) =>
+      about(stray.car, Run { text: "missed the turn for {stray.car.train.town}.", style: look.bad })
+    :stranded(car) => about(car, Run { text: "stopped short of its train.", style: look.warning })
     :completed(track) => [Run { text: "The {track.town} train is complete!", style: look.good }]
     :switch_locked(junction) => [
       Run {
@@ -66,9 +61,13 @@ fn radio_line(item: News) -> List<Run> {
   }
 }
 
+fn about(car: Car, remark: Run) -> List<Run> {
+  [look.car(car), Run { text: " #{car.number} ", style: look.faint }, remark]
+}
+
 fn coupling(contact: Contact) -> Run {
   speed = look.speed(contact.closing_speed)
-  if contact.crates() == 0 { return Run { text: " coupled gently, at {speed} mph." } }
+  if contact.crates() == 0 { return Run { text: "coupled gently, at {speed} mph." } }
   crates = contact.crates().with_noun("crate", "crates")
-  Run { text: " hit at {speed} mph and broke {crates}!", style: look.bad }
+  Run { text: "hit at {speed} mph and broke {crates}!", style: look.bad }
 }

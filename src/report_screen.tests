@@ -32,7 +32,7 @@ fn is_last_and_moving(cut: Cut) -> Bool {
 test "a faultless shift lists each train with its cars in their order" {
   screen = screen_after(:careful)
   expect screen.contains("Trains completed: 4 of 4") and screen.contains("A faultless shift.")
-  expect screen.contains("✓ 6/6  Alder [A▄][A▄][A▄][A▁][A█][A█]")
+  expect screen.contains("✓ 6/6  Alder [A=][A=][A=][A-][A≡][A≡]")
   expect screen.contains("Cars misrouted: 0") and screen.contains("Crates broken: 0")
 }
 

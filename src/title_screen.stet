@@ -12,7 +12,9 @@ pub fn show() {
   ui.column(height: :fill, gap: 1, padding: (3, 1), () => {
     ui.styled_text([Run { text: "GENTLY DOWN THE HUMP   ", style: look.bold }] + sample_train())
     ui.text(
-      "Freight cars are pushed over the hump, and roll free. Send each to the train with its letter, and slow it so that it couples at a walking pace: {walking_pace / mph} mph or less."
+      "Freight cars are pushed over the hump, and roll free. Send each to the "
+        + "train with its letter, and slow it so that it couples at no more than "
+        + "a walking pace, which is {walking_pace / mph} mph."
     )
     ui.column(() => {
       control(junction => look.switch_key(junction), "flip a switch, unless a car is on it")
@@ -24,7 +26,7 @@ pub fn show() {
       legend(picture.tag(:hard(7200)), "too fast, and crates will break")
       legend(picture.tag(:gentle(3100)), "just right, so leave it be")
       legend(picture.tag(:short), "too slow to reach its train")
-      ui.label("Heavy cars █ take more braking than light ones ▁, and tracks fill up.")
+      ui.label("Heavy cars ≡ need more braking than light ones -, and tracks fill up.")
     })
 
     ui.column(() => {

@@ -79,6 +79,6 @@ fn pause_dialog(edit app: App) {
 
 fn ways_out(edit app: App) {
   if ui.is_pressed(:char('r'), help: "retry") { app.retry() }
-  if ui.is_pressed(:char('n'), help: "new shift") { app.leave_shift() }
+  if ui.is_pressed(:char('t'), help: "title") { app.leave_shift() }
   if ui.is_pressed(:char('q'), help: "quit") { ui.quit() }
 }

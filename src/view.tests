@@ -79,7 +79,7 @@ test "a crash is on the radio and in the score" {
   while desk.yard().contacts.is_empty() { desk.wait(tick) }
   crates = desk.yard().crates_broken()
   expect desk.screen().contains("Crates broken {crates}")
-  expect desk.screen().contains("and broke {crates} crates!")
+  expect desk.screen().contains("#1 hit at ") and desk.screen().contains("broke {crates} crates!")
 }
 
 test "the title fits, and each number starts its shift" {
@@ -111,7 +111,7 @@ test "a retry has the same cars, and a new shift has others" {
   desk.wait(1s)
   desk.press(" r")
   expect desk.yard() == fresh and not desk.screen().contains("Paused")
-  desk.press(" n1")
+  desk.press(" t1")
   expect desk.yard().cars != fresh.cars and not desk.screen().contains("Paused")
 }
 
