@@ -1,7 +1,7 @@
 // The yard during a shift: where every car is, and the only ways that this can change.
 import ./contact { Contact }
 import ./cut { Brakes, Car, Cut, Speed, Weight }
-import ./layout { Junction, Switches, Track, car_length, leads_to, track_end }
+import ./layout { Junction, Side, Switches, Track, car_length, leads_to, track_end }
 
 // A car rolls free once its middle is over the crest, which is when its nose is here.
 const release_at = layout.crest + car_length / 2
@@ -24,6 +24,59 @@ pub type Yard {
   pub readonly brakes: Brakes = Brakes.new(),
   pub readonly contacts: List<Contact> = [],
 }
+  // No car has jumped to another line, and none is on a switch that's set against it.
+  claim every cut in @cuts { is_on_the_rails(cut, @switches) }
+
+  // No car has run into or past another, the engine, or the cars that are waiting.
+  claim every later in 0..@cuts.size {
+    every earlier in 0..later { keeps_behind(@cuts[later], @cuts[earlier]) }
+  }
+  claim every cut in @cuts { @pushed_to <= cut.tail() and cut.nose <= track_end }
+  claim 0 <= @pushed_to < release_at and @push_speed <= car_length
+
+  // Coupled cars stand in the order that they came over the hump.
+  claim every cut in @cuts { is_in_order(cut.cars, @humped) }
+  claim @humped <= @cars.size and every at in 0..@cars.size { @cars[at].number == at + 1 }
+
+  // Whatever is done to the yard, a switch that has a car on it stays as it is.
+  claim every method {
+    every junction: Junction {
+      if (old self).is_locked(junction) {
+        @switches.side(junction) == (old @switches).side(junction)
+      }
+    }
+  }
+
+spec fn is_on_the_rails(cut: Cut, switches: Switches) -> Bool {
+  fits_junction(cut, :first, switches.first)
+    and fits_junction(cut, :upper, switches.upper)
+    and fits_junction(cut, :lower, switches.lower)
+}
+
+// A cut whose route goes through a junction is on the approach until its nose passes the switch.
+// From then until its tail is clear, it's on the branch that the switch is set for.
+spec fn fits_junction(cut: Cut, junction: Junction, side: Side) -> Bool {
+  if not leads_to(junction.approach, cut.line) { return true }
+  if cut.nose <= junction.switch_at { return cut.line == junction.approach }
+  if cut.tail() >= junction.switch_at + layout.switch_length {
+    return cut.line != junction.approach
+  }
+
+  leads_to(junction.exit(side), cut.line)
+}
+
+// Until their routes part, a later cut is behind an earlier one, and has later cars.
+spec fn keeps_behind(later: Cut, earlier: Cut) -> Bool {
+  have_parted = not leads_to(later.line, earlier.line) and not leads_to(earlier.line, later.line)
+  have_parted
+    or (later.nose <= earlier.tail()
+      and later.cars[0].number > earlier.cars[earlier.cars.size - 1].number)
+}
+
+spec fn is_in_order(cars: [Car], humped: Int) -> Bool {
+  (every at in 1..cars.size { cars[at - 1].number < cars[at].number })
+    and cars[0].number <= cars[cars.size - 1].number <= humped
+}
 
 pub fn Yard.new(waybills: [Waybill], headway: Headway) -> Yard {
   var cars = List<Car>()
@@ -42,16 +95,29 @@ pub fn Yard.is_locked(self, junction: Junction) -> Bool {
 
 // Returns false, and does nothing, if a car is on the switch.
 pub fn Yard.throw(edit self, junction: Junction) -> Bool {
+  claim result == not (old @cuts).any(cut => cut.is_on_switch(junction))
+  claim every other: Junction {
+    (@switches.side(other) != (old @switches).side(other)) == (result and other == junction)
+  }
+
+  claim identical(self, Yard { ..old self, switches: @switches })
+
   if @is_locked(junction) { return false }
   @switches.flip(junction)
   true
 }
 
-pub fn Yard.squeeze(edit self, junction: Junction) { @brakes.squeeze(junction) }
+pub fn Yard.squeeze(edit self, junction: Junction) {
+  claim identical(self, Yard { ..old self, brakes: @brakes })
+
+  @brakes.squeeze(junction)
+}
 
 // Moves everything on by one tick. Earlier cuts go first, so each rolls up to where the one ahead
 // of it is now.
 pub fn Yard.advance(edit self) {
+  claim @switches == old @switches and @cars == old @cars
+
   var at = 0
   while at < @cuts.size {
     @roll(at)
@@ -64,6 +130,8 @@ pub fn Yard.advance(edit self) {
 
 // Moves a cut as far as its speed takes it, or until it touches something.
 fn Yard.roll(edit self, at: Size) {
+  require at < @cuts.size
+
   if @cuts[at].is_home() { return }
 
   clear = @clear_until(at)
@@ -79,6 +147,12 @@ fn Yard.roll(edit self, at: Size) {
 
 // Where a cut would first touch something, as the switches are set now.
 fn Yard.clear_until(self, at: Size) -> Int {
+  require at < @cuts.size
+  claim @cuts[at].nose <= result <= track_end
+  claim every ahead in @cuts[..at] {
+    if leads_to(ahead.line, @switches.follow(@cuts[at].line, track_end)) { result <= ahead.tail() }
+  }
+
   bound_for = @switches.follow(@cuts[at].line, track_end)
   var clear = track_end
   for ahead in @cuts[..at] {
@@ -94,6 +168,10 @@ fn Yard.cut_touched_by(self, at: Size) -> Size? {
 }
 
 fn Yard.couple(edit self, ahead: Size, at: Size) {
+  require ahead < at < @cuts.size
+  proved require leads_to(@cuts[at].line, @cuts[ahead].line)
+    and @cuts[ahead].tail() == @cuts[at].nose
+
   behind = @cuts.remove(at)
   @contacts.push(contact_of(behind, @cuts[ahead].speed))
   @cuts[ahead].attach(behind)
@@ -121,6 +199,6 @@ fn Yard.push(edit self) {
   @pushed_to -= car_length
 }
 
-// Whether nothing more can happen: every car is at rest, and either the last
-// has been let go or the cars have backed up to the hump.
+// Whether nothing more can happen: every car is at rest, and either the last has been let go or the
+// cars have backed up to the hump.
 pub fn Yard.is_over(self) -> Bool { not @can_push() and @cuts.all(cut => cut.is_at_rest()) }
