@@ -77,6 +77,18 @@ pub fn Switches.flip(edit self, junction: Junction) {
 
 // The line that a car's nose is on once it has rolled from `line` to `position`.
 pub fn Switches.follow(self, line: Line, position: Int) -> Line {
+  // A car keeps to the turns that it has made, and takes each new switch the way that it's set.
+  claim leads_to(line, result)
+  claim every junction: Junction {
+    if leads_to(line, junction.approach) and leads_to(junction.approach, result) {
+      if position > junction.switch_at {
+        leads_to(junction.exit(@side(junction)), result)
+      } else {
+        result == junction.approach
+      }
+    }
+  }
+
   @cross(:lower, @cross(:upper, @cross(:first, line, position), position), position)
 }
 

@@ -38,6 +38,12 @@ pub type Yard {
   claim every cut in @cuts { is_in_order(cut.cars, @humped) }
   claim @humped <= @cars.size and every at in 0..@cars.size { @cars[at].number == at + 1 }
 
+  // Each car that has been let go is in the yard once, and no other is.
+  claim every car: Car {
+    @cuts.sum(cut => cut.cars.count(each => each == car))
+      == @cars[..@humped].count(each => each == car)
+  }
+
   // Whatever is done to the yard, a switch that has a car on it stays as it is.
   claim every method {
     every junction: Junction {
@@ -131,6 +137,17 @@ pub fn Yard.advance(edit self) {
 // Moves a cut as far as its speed takes it, or until it touches something.
 fn Yard.roll(edit self, at: Size) {
   require at < @cuts.size
+  spec before = old @cuts[at]
+  claim @cuts.size == (old @cuts).size and @cuts[at].cars == before.cars
+  claim @cuts[at].nose >= before.nose
+  claim @cuts[at].line == @switches.follow(before.line, @cuts[at].nose)
+
+  // Reaching the engine is one contact, at the car's whole speed.
+  claim if @cuts[at].is_home() and not before.is_home() {
+    is_one_more(@contacts, old @contacts, before.cars[0], before.next_speed(@brakes))
+  } else {
+    @contacts == old @contacts
+  }
 
   if @cuts[at].is_home() { return }
 
@@ -171,10 +188,21 @@ fn Yard.couple(edit self, ahead: Size, at: Size) {
   require ahead < at < @cuts.size
   proved require leads_to(@cuts[at].line, @cuts[ahead].line)
     and @cuts[ahead].tail() == @cuts[at].nose
+  spec front = old @cuts[ahead]
+  spec back = old @cuts[at]
+  claim @cuts[ahead].cars == front.cars + back.cars
+  claim is_one_more(@contacts, old @contacts, back.cars[0], (back.speed - front.speed).abs())
 
   behind = @cuts.remove(at)
   @contacts.push(contact_of(behind, @cuts[ahead].speed))
   @cuts[ahead].attach(behind)
+}
+
+spec fn is_one_more(after: [Contact], before: [Contact], car: Car, difference: Int) -> Bool {
+  after.size == before.size + 1
+    and after[..before.size] == before
+    and after[before.size].car == car
+    and after[before.size].closing_speed == difference
 }
 
 fn contact_of(behind: Cut, speed_ahead: Speed) -> Contact {
