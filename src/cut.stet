@@ -90,8 +90,10 @@ pub fn Cut.next_speed(self, brakes: Brakes) -> Speed {
     }
   }
 
-  // Drag and brakes can stop a car, but never push it backward.
-  max(@speed + force / @tons(), 0)
+  // A cut whose forces balance slows a little, or it could creep along for many minutes. Drag and
+  // brakes can stop a cut, but never push it backward.
+  gain = force / @tons()
+  max(@speed + if gain == 0 { -1 } else { gain }, 0)
 }
 
 // Whether the cut has stopped, and wouldn't move even with every brake off.

@@ -53,3 +53,12 @@ test "a squeeze lasts a quarter of a second" {
 test "a car that has reached the engine stays there" {
   expect lone(:heavy, :a, layout.track_end, 3 * mph).next_speed(Brakes.new()) == 0
 }
+
+// A cut that kept a tiny speed would hold up the end of the shift for many minutes.
+test "a cut that's balanced between the slope and the level doesn't creep on" {
+  (on_level, on_slope) = each((2, 3), (3, 5))
+  cars =
+    List.filled_by(on_level + on_slope, at => Car { number: at + 1, train: :a, weight: :medium })
+  cut = Cut { cars, line: :a, nose: layout.level_from + on_level * car_length, speed: 3 }
+  expect cut.next_speed(Brakes.new()) < 3
+}
