@@ -2,6 +2,8 @@
 import sockets { FakeSignals }
 import system { FakeEnv, FakeLog, FakeStdin, FakeStdout }
 import unix { FakeTerminal }
+import extra/tui
+import ./shift { Shift }
 
 with Env = FakeEnv.new(),
   Log = FakeLog.new(),
@@ -35,4 +37,27 @@ test "the terminal is put back after SIGTERM" {
 test "it says so if there's no terminal" {
   Terminal.attached = false
   expect main() == 1 and Log.lines.any(line => line.contains("can't use the terminal"))
+}
+
+test "--seed decides the cars" {
+  run_as_written()
+  seed = each(1, 2)
+  Env.arguments = ["--seed", "{seed}"]
+  Stdin.after(1s, "1")
+  Stdin.after(2s, "q")
+  Stdin.after(3s, "q")
+  expect main() == 0
+
+  // The screen is read at the pause, before the terminal is put back.
+  var screen = tui.Pane.new(80, 24, 0)
+  _ = screen.push(Stdout.out.cut_bytes("Paused").0)
+  rows = screen.frame(0).text().lines()
+  for at, car in Shift.day.deal(u64(seed)).cars.first_items(4) {
+    expect rows[13 + at].contains("{car.weight.tons} t, {car.train.town}")
+  }
+}
+
+test "a seed that isn't a whole number from 0 up is refused" {
+  Env.arguments = ["--seed", each("x", "-1", "18446744073709551616")]
+  expect main() == 2
 }
