@@ -1,7 +1,7 @@
 # Notes
 
 ## Open questions
-- Does a stray car spoil the train that it joins? Here it doesn't. It takes up room, and its own train can't be completed without it.
+- Does a stray car spoil the train that it joins? Here it does, unless it comes after all of that train's own cars. Its own train can't be completed either.
 - Does a completed train leave? Here it stays until the shift ends, so a track only ever gets shorter.
 
 ## Rules that must always hold

@@ -119,6 +119,8 @@ fn draw_engine(edit frame: Frame, train: report.Train) {
   frame.append("▙", look.ink(train.track))
   if train.is_complete() {
     frame.put(column, row + 1, "✓ ready", look.good)
+  } else if train.is_mixed() {
+    frame.put(column, row + 1, "✗ mixed", look.bad)
   } else {
     frame.put(column + 1, row + 1, "{train.delivered()} of {train.booked}", look.faint)
   }

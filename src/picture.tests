@@ -67,3 +67,10 @@ test "a misrouted car is marked" {
   yard.roll_to(23)
   expect draw(yard).text().contains("✗")
 }
+
+test "a train with a stray among its cars is marked" {
+  var yard =
+    Yard.new([Waybill { train: :b, weight: :heavy }, Waybill { train: :a, weight: :heavy }], 100)
+  yard.roll_to(72)
+  expect text_at(yard, 72, 3, 7) == "✗ mixed"
+}

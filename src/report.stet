@@ -19,7 +19,12 @@ pub data Train { track: Track, coupled: List<Car>, booked: Size }
 
 pub fn Train.delivered(self) -> Size { @coupled.count(car => car.train == @track) }
 
-pub fn Train.is_complete(self) -> Bool { @delivered() == @booked }
+// A stray among a train's own cars spoils it. One that comes after them all can be left behind.
+pub fn Train.is_mixed(self) -> Bool {
+  @coupled.first_items(@booked).any(car => car.train != @track)
+}
+
+pub fn Train.is_complete(self) -> Bool { @coupled.size >= @booked and not @is_mixed() }
 
 pub fn train_on(yard: Yard, track: Track) -> Train {
   home = yard.cuts.first_where(cut => cut.line == track.line and cut.is_home())

@@ -22,12 +22,17 @@ test "a train is complete when all of its cars are coupled to its engine" {
   expect report.misrouted.is_empty() and report.stranded.is_empty() and report.waiting == 0
 }
 
-test "a stray spoils its own train, but not the one that it joins" {
+test "a stray spoils its own train, and one whose cars it gets among" {
   report = all_sent_to_a([:a, :b, :c, :d, :a])
-  expect report.trains.map(train => train.is_complete()) == [true, false, false, false]
+  expect report.trains.map(train => train.is_complete()) == [false, false, false, false]
   expect report.trains[0].delivered() == 2 and report.trains[0].coupled.size == 5
   expect report.misrouted.map(stray => (stray.car.number, stray.line))
     == [(2, :a), (3, :a), (4, :a)]
+}
+
+test "a stray that comes after all of a train's cars doesn't spoil it" {
+  report = all_sent_to_a([:a, :a, :b])
+  expect report.trains[0].is_complete() and not report.trains[1].is_complete()
 }
 
 test "a car that stops short leaves its train incomplete" {

@@ -30,8 +30,9 @@ pub fn show(game: Game) {
 // The engine comes first, and then its cars in the order that they arrived.
 fn train_line(train: Train) -> List<Run> {
   (mark, style) = if train.is_complete() { ("✓", look.good) } else { ("✗", look.bad) }
+  tally = if train.is_mixed() { "mix" } else { "{train.delivered()}/{train.booked}" }
   var runs: List<Run> = [
-    Run { text: " {mark} {train.delivered()}/{train.booked} ", style },
+    Run { text: " {mark} {tally} ", style },
     Run { text: " {train.track.town} ", style: look.paint(train.track) },
   ]
   for car in train.coupled { runs.push(look.car(car)) }

@@ -51,6 +51,6 @@ test "a stranded car is listed" {
 test "a blocked yard is explained, and the longest possible train fits on its row" {
   screen = screen_after(:idle)
   expect screen.contains("Cars misrouted: 12") and screen.count("→A") == 12
-  expect screen.lines().any(line => line.contains("✗ 4/6  Alder") and line.count("[") == 16)
+  expect screen.lines().any(line => line.contains("✗ mix  Alder") and line.count("[") == 16)
   expect screen.contains("The yard backed up to the hump, with 8 cars still to go.")
 }

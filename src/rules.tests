@@ -123,7 +123,8 @@ fn Inspector.check_report(self, yard: Yard) {
   for train in list.trains {
     made_up = @cars.filter(each => @engine_of(each) == train.track.line).map(each => each.car)
     expect train.coupled == made_up
-    expect train.is_complete() == yard.cars.all(car => car.train != train.track or made_up.has(car))
+    own = yard.cars.filter(car => car.train == train.track)
+    expect train.is_complete() == (made_up.first_items(own.size) == own)
   }
 
   for watched in @cars {
