@@ -12,3 +12,16 @@
 5. No car passes through another, or through the engine at the end of its track.
 6. No car is lost, and the list at the end of the shift tells the truth about each one.
 7. Every shift comes to an end, and a careful player can finish it without a fault.
+
+## Other rules
+- A throw of a locked switch is refused, and isn't kept for later.
+- A squeeze lasts a quarter of a second, and another one starts that time again.
+- A car couples to whatever it touches, anywhere in the yard. Coupled cars share their momentum, never part, and all go the way that the first one went.
+- Broken crates are charged to the car that came from behind. A car never runs out of crates.
+- A stranded car stays where it is until another pushes it. If that takes it to its train, it's no longer stranded.
+- A car is misrouted as soon as it can no longer reach its train, and isn't also counted as stranded.
+- The hump waits while a car is in its way. The shift ends when every car is at rest, and either none is left or they've backed up to the hump. A car that's held in a brake isn't at rest.
+- A car's tag supposes that it goes to its own train if it still can, and that the cars ahead have stopped by then. It doesn't foresee catching up with a car that's still rolling.
+- Speeds are shown rounded up, so 4.0 is always safe.
+- The clock stops during a pause, and while the terminal is smaller than 80 by 24.
+- Going back to the title moves on to the next seed. Nothing is saved between runs.
