@@ -23,7 +23,7 @@ It needs a terminal of at least 80 by 24.
 
 | Keys | What they do |
 |-|-|
-| 1, 2, 3 | Start the day, evening or night shift. Each is longer and quicker than the last |
+| 1, 2, 3 | Start the day, evening or night shift. Each has more cars than the last, closer together |
 | s, w, x | Flip the first, upper or lower switch |
 | j, u, m | Squeeze the first, upper or lower brake. Tap, or hold |
 | Space | Pause or resume |
@@ -37,15 +37,16 @@ The shift ends with a list of the trains completed, the cars misrouted or strand
 These hold for any cars and any sequence of keys. The claims are in src/yard.stet, src/layout.stet and src/contact.stet.
 - A switch never moves while a car is on it, and can always be flipped when none is.
 - A car takes each switch the way that it's set, and keeps to the turns that it has made.
-- No car runs into or past another, or past the engine.
+- No car ever overlaps or passes another on the same rails, or passes the engine.
 - Every car that has come over the hump is in the yard exactly once.
 - Coupled cars stand in the order that they came over the hump, and a coupling puts the newcomers behind the others without changing the order of either.
 - When cars couple or reach an engine, one contact is recorded, with the difference in their speeds. That difference alone decides how many crates break: none at a walking pace, and never fewer for a harder hit.
 
 ## What's only tested
 - That cars which touch always couple, and never part.
+- The map of which lines lead where, which the claims share with the code.
 - How cars roll and brake, and the tags that forecast it.
-- That the final list is true, and that a shift ends. An independent inspector checks these, and the rules about switches and order, through shifts that are played at random.
+- That the final list and its totals are true, and that a shift ends. An independent inspector checks these, and the rules about switches and order, through shifts that are played at random.
 - That a shift can be won. A simulated player who presses four keys a second finishes 20 deals of each shift without a fault.
 - The screens and the keys.
 
