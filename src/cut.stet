@@ -1,7 +1,7 @@
 // Cars, and how they roll. A *cut* is the railroad's word for one car, or several that are coupled.
 //
 // Time moves in ticks, and a speed is the distance covered in one tick.
-import ./layout { Junction, Line, Track, car_length, leads_to }
+import ./layout { Junction, Line, Track, car_length, leads_to, turns_before, turns_to }
 
 pub const tick = 50ms
 pub const mph = 1000
@@ -45,7 +45,14 @@ pub fn Brakes.advance(edit self) {
 
 pub fn Cut.length(self) -> Int { @cars.size * car_length }
 
-pub fn Cut.tail(self) -> Int { @nose - @length() }
+// Where the last car ends, for the claims.
+pub spec fn tail_of(cut: Cut) -> Int { cut.nose - cut.cars.size * car_length }
+
+pub fn Cut.tail(self) -> Int {
+  claim result == tail_of(self)
+
+  @nose - @length()
+}
 
 // The position of one car's nose. The first car's place is 0.
 pub fn Cut.nose_of(self, place: Size) -> Int { @nose - place * car_length }
@@ -55,8 +62,29 @@ pub fn Cut.tons(self) -> Int { @cars.sum(car => car.weight.tons) }
 // Whether the cut is coupled to the engine at the end of its track.
 pub fn Cut.is_home(self) -> Bool { @nose == layout.track_end }
 
+// What it means for one car to be on a switch: its route goes through the junction, and the two
+// have some length of rail in common. `line` is the line of its cut.
+pub spec fn stands_on(line: Line, nose: Int, junction: Junction) -> Bool {
+  turns_before(junction).is_prefix_of(turns_to(line))
+    and max(nose - car_length, junction.switch_at)
+      < min(nose, junction.switch_at + layout.switch_length)
+}
+
+pub spec fn has_car_on(cut: Cut, junction: Junction) -> Bool {
+  any place in 0..cut.cars.size { stands_on(cut.line, cut.nose - place * car_length, junction) }
+}
+
 // Whether any part of the cut is on this junction's switch.
 pub fn Cut.is_on_switch(self, junction: Junction) -> Bool {
+  claim result == has_car_on(self, junction)
+
+  spec nearest = min((@nose - junction.switch_at - 1) / car_length, @cars.size - 1)
+  prove if leads_to(junction.approach, @line)
+      and @nose > junction.switch_at
+      and tail_of(self) < junction.switch_at + layout.switch_length {
+    0 <= nearest and stands_on(@line, @nose - nearest * car_length, junction)
+  }
+
   leads_to(junction.approach, @line)
     and @nose > junction.switch_at
     and @tail() < junction.switch_at + layout.switch_length

@@ -43,7 +43,43 @@ pub table Junction | approach: Line | up: Line | down: Line | brake_at: Int | sw
   lower            | :lower         | :c       | :d         | 28 * cell     | 37 * cell
 }
 
+// The plan again, for the claims: the turns that take a car from the hump onto each line.
+pub spec fn turns_to(line: Line) -> [Side] {
+  match line {
+    :lead => []
+    :upper => [:up]
+    :lower => [:down]
+    :a => [:up, :up]
+    :b => [:up, :down]
+    :c => [:down, :up]
+    :d => [:down, :down]
+  }
+}
+
+// The turns that a car has made when it comes to this junction.
+pub spec fn turns_before(junction: Junction) -> [Side] {
+  match junction {
+    :first => []
+    :upper => [:up]
+    :lower => [:down]
+  }
+}
+
+pub proof fn tables_follow_the_plan(junction: Junction, track: Track, other: Track) {
+  claim turns_to(junction.approach) == turns_before(junction)
+
+  // Each track is two turns from the hump, and is nobody else's.
+  claim turns_to(track.line).size == 2
+  claim (track.line == other.line) == (track == other)
+}
+
+pub proof fn leads_to_follows_the_plan(from: Line, to: Line) {
+  claim leads_to(from, to) == turns_to(from).is_prefix_of(turns_to(to))
+}
+
 pub fn Junction.exit(self, side: Side) -> Line {
+  claim turns_to(result) == turns_before(self) + [side]
+
   if side is :up { @up } else { @down }
 }
 
@@ -59,6 +95,8 @@ pub table leads_to(from: Line, to: Line) -> Bool {
 pub data Switches { first: Side = :up, upper: Side = :up, lower: Side = :up }
 
 pub fn Switches.side(self, junction: Junction) -> Side {
+  claim result == [@first, @upper, @lower][Int(junction)]
+
   match junction {
     :first => @first
     :upper => @upper

@@ -1,6 +1,6 @@
 // The yard during a shift: where every car is, and the only ways that this can change.
 import ./contact { Contact }
-import ./cut { Brakes, Car, Cut, Speed, Weight }
+import ./cut { Brakes, Car, Cut, Speed, Weight, has_car_on, tail_of }
 import ./layout { Junction, Side, Switches, Track, car_length, leads_to, track_end }
 
 // A car rolls free once its middle is over the crest, which is when its nose is here.
@@ -31,7 +31,7 @@ pub type Yard {
   claim every later in 0..@cuts.size {
     every earlier in 0..later { keeps_behind(@cuts[later], @cuts[earlier]) }
   }
-  claim every cut in @cuts { @pushed_to <= cut.tail() and cut.nose <= track_end }
+  claim every cut in @cuts { @pushed_to <= tail_of(cut) and cut.nose <= track_end }
   claim 0 <= @pushed_to < release_at and @push_speed <= car_length
 
   // Coupled cars stand in the order that they came over the hump.
@@ -47,7 +47,7 @@ pub type Yard {
   // Whatever is done to the yard, a switch that has a car on it stays as it is.
   claim every method {
     every junction: Junction {
-      if (old self).is_locked(junction) {
+      if any cut in old @cuts { has_car_on(cut, junction) } {
         @switches.side(junction) == (old @switches).side(junction)
       }
     }
@@ -64,7 +64,7 @@ spec fn is_on_the_rails(cut: Cut, switches: Switches) -> Bool {
 spec fn fits_junction(cut: Cut, junction: Junction, side: Side) -> Bool {
   if not leads_to(junction.approach, cut.line) { return true }
   if cut.nose <= junction.switch_at { return cut.line == junction.approach }
-  if cut.tail() >= junction.switch_at + layout.switch_length {
+  if tail_of(cut) >= junction.switch_at + layout.switch_length {
     return cut.line != junction.approach
   }
 
@@ -75,7 +75,7 @@ spec fn fits_junction(cut: Cut, junction: Junction, side: Side) -> Bool {
 spec fn keeps_behind(later: Cut, earlier: Cut) -> Bool {
   have_parted = not leads_to(later.line, earlier.line) and not leads_to(earlier.line, later.line)
   have_parted
-    or (later.nose <= earlier.tail()
+    or (later.nose <= tail_of(earlier)
       and later.cars[0].number > earlier.cars[earlier.cars.size - 1].number)
 }
 
@@ -101,7 +101,7 @@ pub fn Yard.is_locked(self, junction: Junction) -> Bool {
 
 // Returns false, and does nothing, if a car is on the switch.
 pub fn Yard.throw(edit self, junction: Junction) -> Bool {
-  claim result == not (old @cuts).any(cut => cut.is_on_switch(junction))
+  claim result == every cut in old @cuts { not has_car_on(cut, junction) }
   claim every other: Junction {
     (@switches.side(other) != (old @switches).side(other)) == (result and other == junction)
   }
@@ -167,7 +167,9 @@ fn Yard.clear_until(self, at: Size) -> Int {
   require at < @cuts.size
   claim @cuts[at].nose <= result <= track_end
   claim every ahead in @cuts[..at] {
-    if leads_to(ahead.line, @switches.follow(@cuts[at].line, track_end)) { result <= ahead.tail() }
+    if leads_to(ahead.line, @switches.follow(@cuts[at].line, track_end)) {
+      result <= tail_of(ahead)
+    }
   }
 
   bound_for = @switches.follow(@cuts[at].line, track_end)
@@ -187,7 +189,7 @@ fn Yard.cut_touched_by(self, at: Size) -> Size? {
 fn Yard.couple(edit self, ahead: Size, at: Size) {
   require ahead < at < @cuts.size
   proved require leads_to(@cuts[at].line, @cuts[ahead].line)
-    and @cuts[ahead].tail() == @cuts[at].nose
+    and tail_of(@cuts[ahead]) == @cuts[at].nose
   spec front = old @cuts[ahead]
   spec back = old @cuts[at]
   claim @cuts[ahead].cars == front.cars + back.cars
