@@ -27,7 +27,8 @@ pub type Yard {
   // No car has jumped to another line, and none is on a switch that's set against it.
   claim every cut in @cuts { is_on_the_rails(cut, @switches) }
 
-  // No car has run into or past another, the engine, or the cars that are waiting.
+  // No car has run into or past another, the engine, or the cars that are waiting. There's always a
+  // gap between two cuts, so cars that touch are coupled.
   claim every later in 0..@cuts.size {
     every earlier in 0..later { keeps_behind(@cuts[later], @cuts[earlier]) }
   }
@@ -71,11 +72,11 @@ spec fn fits_junction(cut: Cut, junction: Junction, side: Side) -> Bool {
   leads_to(junction.exit(side), cut.line)
 }
 
-// Until their routes part, a later cut is behind an earlier one, and has later cars.
+// Until their routes part, a later cut is behind an earlier one, clear of it, and has later cars.
 spec fn keeps_behind(later: Cut, earlier: Cut) -> Bool {
   have_parted = not leads_to(later.line, earlier.line) and not leads_to(earlier.line, later.line)
   have_parted
-    or (later.nose <= tail_of(earlier)
+    or (later.nose < tail_of(earlier)
       and later.cars[0].number > earlier.cars[earlier.cars.size - 1].number)
 }
 
@@ -126,30 +127,47 @@ pub fn Yard.advance(edit self) {
 
   var at = 0
   while at < @cuts.size {
-    @roll(at)
-    if @cut_touched_by(at) is some(ahead) { @couple(ahead, at) } else { at += 1 }
+    if @roll(at) is none { at += 1 }
   }
 
   @push()
   @brakes.advance()
 }
 
-// Moves a cut as far as its speed takes it, or until it touches something.
-fn Yard.roll(edit self, at: Size) {
+// Moves a cut as far as its speed takes it, or until it touches something. If that's another cut,
+// it joins that one, whose index is returned.
+fn Yard.roll(edit self, at: Size) -> Size? {
   require at < @cuts.size
   spec before = old @cuts[at]
-  claim @cuts.size == (old @cuts).size and @cuts[at].cars == before.cars
-  claim @cuts[at].nose >= before.nose
-  claim @cuts[at].line == @switches.follow(before.line, @cuts[at].nose)
-
-  // Reaching the engine is one contact, at the car's whole speed.
-  claim if @cuts[at].is_home() and not before.is_home() {
-    is_one_more(@contacts, old @contacts, before.cars[0], before.next_speed(@brakes))
-  } else {
-    @contacts == old @contacts
+  claim if result is some(ahead) {
+    ahead < at
+      and @cuts.size == (old @cuts).size - 1
+      and @cuts[ahead].cars == (old @cuts)[ahead].cars + before.cars
+      and is_one_more(
+        @contacts,
+        old @contacts,
+        before.cars[0],
+        (before.next_speed(@brakes) - (old @cuts)[ahead].speed).abs(),
+      )
   }
 
-  if @cuts[at].is_home() { return }
+  claim if result is none {
+    @cuts.size == (old @cuts).size
+      and @cuts[at].cars == before.cars
+      and @cuts[at].nose >= before.nose
+      and @cuts[at].line == @switches.follow(before.line, @cuts[at].nose)
+  }
+
+  // Reaching the engine is one contact, at the car's whole speed.
+  claim if result is none {
+    if @cuts[at].is_home() and not before.is_home() {
+      is_one_more(@contacts, old @contacts, before.cars[0], before.next_speed(@brakes))
+    } else {
+      @contacts == old @contacts
+    }
+  }
+
+  if @cuts[at].is_home() { return none }
 
   clear = @clear_until(at)
   edit cut = @cuts[at]
@@ -159,7 +177,14 @@ fn Yard.roll(edit self, at: Size) {
   if cut.is_home() {
     @contacts.push(contact_of(cut, 0))
     cut.speed = 0
+    return none
   }
+
+  ahead = try cut_touched_by(@cuts, at)
+  behind = @cuts.remove(at)
+  @contacts.push(contact_of(behind, @cuts[ahead].speed))
+  @cuts[ahead].attach(behind)
+  ahead
 }
 
 // Where a cut would first touch something, as the switches are set now.
@@ -181,23 +206,9 @@ fn Yard.clear_until(self, at: Size) -> Int {
   clear
 }
 
-fn Yard.cut_touched_by(self, at: Size) -> Size? {
-  behind = @cuts[at]
-  @cuts[..at].find_where(ahead => leads_to(behind.line, ahead.line) and ahead.tail() == behind.nose)
-}
-
-fn Yard.couple(edit self, ahead: Size, at: Size) {
-  require ahead < at < @cuts.size
-  proved require leads_to(@cuts[at].line, @cuts[ahead].line)
-    and tail_of(@cuts[ahead]) == @cuts[at].nose
-  spec front = old @cuts[ahead]
-  spec back = old @cuts[at]
-  claim @cuts[ahead].cars == front.cars + back.cars
-  claim is_one_more(@contacts, old @contacts, back.cars[0], (back.speed - front.speed).abs())
-
-  behind = @cuts.remove(at)
-  @contacts.push(contact_of(behind, @cuts[ahead].speed))
-  @cuts[ahead].attach(behind)
+fn cut_touched_by(cuts: [Cut], at: Size) -> Size? {
+  behind = cuts[at]
+  cuts[..at].find_where(ahead => leads_to(behind.line, ahead.line) and ahead.tail() == behind.nose)
 }
 
 spec fn is_one_more(after: [Contact], before: [Contact], car: Car, difference: Int) -> Bool {
