@@ -45,6 +45,17 @@ pub type Yard {
       == @cars[..@humped].count(each => each == car)
   }
 
+  // A car that has been let go has had one contact, unless there's still nothing coupled ahead of
+  // it.
+  claim every car: Car {
+    @contacts.count(contact => contact.car == car)
+        + @cuts.count(cut => cut.cars[0] == car and cut.nose != track_end)
+      == @cars[..@humped].count(each => each == car)
+  }
+
+  // No contact is ever changed or forgotten.
+  claim every method { (old @contacts).is_prefix_of(@contacts) }
+
   // Whatever is done to the yard, a switch that has a car on it stays as it is.
   claim every method {
     every junction: Junction {
@@ -125,13 +136,48 @@ pub fn Yard.squeeze(edit self, junction: Junction) {
 pub fn Yard.advance(edit self) {
   claim @switches == old @switches and @cars == old @cars
 
+  // Every cut is still there, by itself or as a part of a longer one.
+  claim every before in old @cuts {
+    any after in @cuts {
+      any place in 0..after.cars.size { has_rolled_into(before, after, place, @switches) }
+    }
+  }
+
+  // For each cut that has rolled, the index of the cut that it's in now, and its place in that.
+  spec var into: List<Int> = []
+  spec var places: List<Int> = []
   var at = 0
   while at < @cuts.size {
-    if @roll(at) is none { at += 1 }
+    invariant @switches == old @switches and @cars == old @cars and @brakes == old @brakes
+    invariant at <= @cuts.size and places.size == into.size and into.size <= (old @cuts).size
+    invariant @cuts[at..] == (old @cuts)[into.size..]
+    invariant every done in 0..into.size {
+      0 <= into[done] < at
+        and has_rolled_into((old @cuts)[done], @cuts[into[done]], places[done], @switches)
+    }
+
+    spec was = @cuts
+    if @roll(at) is some(ahead) {
+      spec into = into + [ahead]
+      spec places = places + [was[ahead].cars.size]
+    } else {
+      spec into = into + [at]
+      spec places = places + [0]
+      at += 1
+    }
   }
 
   @push()
   @brakes.advance()
+}
+
+// All of `before`'s cars are in `after`, from `place` on, still together and in the same order.
+// They haven't gone backward, and they've taken each switch the way that it's set.
+spec fn has_rolled_into(before: Cut, after: Cut, place: Int, switches: Switches) -> Bool {
+  0 <= place <= after.cars.size - before.cars.size
+    and after.cars[place..place + before.cars.size] == before.cars
+    and after.nose - place * car_length >= before.nose
+    and after.line == switches.follow(before.line, after.nose)
 }
 
 // Moves a cut as far as its speed takes it, or until it touches something. If that's another cut,
@@ -141,7 +187,10 @@ fn Yard.roll(edit self, at: Size) -> Size? {
   spec before = old @cuts[at]
   claim if result is some(ahead) {
     ahead < at
-      and @cuts.size == (old @cuts).size - 1
+      and @cuts == (old @cuts).without(at).with_item_at(ahead, @cuts[ahead])
+      and @cuts[ahead].nose == (old @cuts)[ahead].nose
+      and @cuts[ahead].line == (old @cuts)[ahead].line
+      and has_rolled_into(before, @cuts[ahead], (old @cuts)[ahead].cars.size, @switches)
       and @cuts[ahead].cars == (old @cuts)[ahead].cars + before.cars
       and is_one_more(
         @contacts,
@@ -153,9 +202,9 @@ fn Yard.roll(edit self, at: Size) -> Size? {
 
   claim if result is none {
     @cuts.size == (old @cuts).size
+      and @cuts == (old @cuts).with_item_at(at, @cuts[at])
       and @cuts[at].cars == before.cars
-      and @cuts[at].nose >= before.nose
-      and @cuts[at].line == @switches.follow(before.line, @cuts[at].nose)
+      and has_rolled_into(before, @cuts[at], 0, @switches)
   }
 
   // Reaching the engine is one contact, at the car's whole speed.
@@ -243,3 +292,16 @@ fn Yard.push(edit self) {
 // Whether nothing more can happen: every car is at rest, and either the last has been let go or the
 // cars have backed up to the hump.
 pub fn Yard.is_over(self) -> Bool { not @can_push() and @cuts.all(cut => cut.is_at_rest()) }
+
+pub proof fn no_car_has_two_contacts(yard: Yard, car: Car) {
+  claim yard.contacts.count(contact => contact.car == car) <= 1
+
+  numbers_are_unique(yard.cars[..yard.humped], car)
+}
+
+pub proof fn numbers_are_unique(cars: [Car], car: Car) {
+  require every at in 0..cars.size { cars[at].number == at + 1 }
+  claim cars.count(each => each == car) <= if car.number <= cars.size { 1 } else { 0 }
+
+  if cars.size > 0 { numbers_are_unique(cars[..cars.size - 1], car) }
+}
