@@ -13,6 +13,10 @@ const squeeze_ticks = 5
 // speed that's lost in a tick.
 const brake_force = 6400
 
+// The speed that a car gains in a tick on the hump, and on the gentle fall after it.
+const hump_gain = 230
+const fall_gain = 32
+
 pub type Speed = Int where it >= 0
 
 // `drag` is the speed that's lost in a tick on level ground. Heavy cars roll farther.
@@ -92,7 +96,13 @@ pub fn Cut.is_on_switch(self, junction: Junction) -> Bool {
 
 // The speed that a car gains in a tick from the slope under its middle.
 fn slope(middle: Int) -> Int {
-  if middle < layout.hump_foot { 230 } else if middle < layout.level_from { 32 } else { 0 }
+  if middle < layout.hump_foot {
+    hump_gain
+  } else if middle < layout.level_from {
+    fall_gain
+  } else {
+    0
+  }
 }
 
 // Whether any part of the car whose nose is at `nose` is in this junction's brake. `line` is the
@@ -103,12 +113,55 @@ pub fn is_in_brake(line: Line, nose: Int, junction: Junction) -> Bool {
     and nose - car_length < junction.brake_at + layout.brake_length
 }
 
+// The force on one car from the slope, its own drag and the brakes that grip it.
+spec fn force_on(car: Car, line: Line, nose: Int, brakes: Brakes) -> Int {
+  middle = nose - car_length / 2
+  gain = if middle >= layout.level_from {
+    0
+  } else if middle >= layout.hump_foot {
+    fall_gain
+  } else {
+    hump_gain
+  }
+
+  car.weight.tons * (gain - car.weight.drag)
+    - grip_on(line, nose, :first, brakes)
+    - grip_on(line, nose, :upper, brakes)
+    - grip_on(line, nose, :lower, brakes)
+}
+
+spec fn grip_on(line: Line, nose: Int, junction: Junction, brakes: Brakes) -> Int {
+  is_gripped = brakes.ticks_left[Int(junction)] > 0
+    and leads_to(junction.approach, line)
+    and junction.brake_at < nose < junction.brake_at + layout.brake_length + car_length
+  if is_gripped { brake_force } else { 0 }
+}
+
+// What `next_speed` works out. Claims use this, since its arithmetic can't overflow.
+pub spec fn free_speed(cut: Cut, brakes: Brakes) -> Int {
+  opaque
+
+  claim result >= 0
+  claim if cut.nose == layout.track_end { result == 0 }
+
+  tons = cut.cars.sum(car => car.weight.tons)
+  if cut.nose == layout.track_end or tons <= 0 { return 0 }
+  force = range_list(0, cut.cars.size)
+    .sum(place => force_on(cut.cars[place], cut.line, cut.nose - place * car_length, brakes))
+  max(cut.speed + if force / tons == 0 { -1 } else { force / tons }, 0)
+}
+
 // The cut's speed after one more tick, if it doesn't touch anything.
 pub fn Cut.next_speed(self, brakes: Brakes) -> Speed {
+  claim result == free_speed(self, brakes)
+
   if @is_home() { return 0 }
 
   var force = 0
   for place, car in @cars {
+    invariant force == range_list(0, place)
+      .sum(done => force_on(@cars[done], @line, @nose - done * car_length, brakes))
+
     nose = @nose_of(place)
     force += car.weight.tons * (slope(nose - car_length / 2) - car.weight.drag)
     for junction in Junction.all {
@@ -127,8 +180,24 @@ pub fn Cut.next_speed(self, brakes: Brakes) -> Speed {
 // Whether the cut has stopped, and wouldn't move even with every brake off.
 pub fn Cut.is_at_rest(self) -> Bool { @speed == 0 and @next_speed(Brakes.new()) == 0 }
 
+// The speed of two rows of cars once they're coupled: their whole momentum over their whole weight.
+pub spec fn shared_speed(front: [Car], front_speed: Int, back: [Car], back_speed: Int) -> Int {
+  front_tons = front.sum(car => car.weight.tons)
+  back_tons = back.sum(car => car.weight.tons)
+  if front_tons + back_tons <= 0 { return 0 }
+  (front_tons * front_speed + back_tons * back_speed) / (front_tons + back_tons)
+}
+
 // Couples `behind` to this cut's tail. They share their momentum, unless an engine holds them.
 pub fn Cut.attach(edit self, behind: Cut) {
+  claim @cars == old @cars + behind.cars and @line == old @line and @nose == old @nose
+  claim @speed
+    == if @nose == layout.track_end {
+      0
+    } else {
+      shared_speed(old @cars, old @speed, behind.cars, behind.speed)
+    }
+
   momentum = @tons() * @speed + behind.tons() * behind.speed
   @speed = if @is_home() { 0 } else { momentum / (@tons() + behind.tons()) }
   @cars.extend(behind.cars)

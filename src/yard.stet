@@ -1,7 +1,8 @@
 // The yard during a shift: where every car is, and the only ways that this can change.
 import ./contact { Contact }
-import ./cut { Brakes, Car, Cut, Speed, Weight, has_car_on, tail_of }
+import ./cut { Brakes, Car, Cut, Speed, Weight, free_speed, has_car_on, shared_speed, tail_of }
 import ./layout { Junction, Side, Switches, Track, car_length, leads_to, track_end }
+import ./motion { has_rolled_into, is_true_contact, row_speed }
 
 // A car rolls free once its middle is over the crest, which is when its nose is here.
 const release_at = layout.crest + car_length / 2
@@ -34,6 +35,9 @@ pub type Yard {
   }
   claim every cut in @cuts { @pushed_to <= tail_of(cut) and cut.nose <= track_end }
   claim 0 <= @pushed_to < release_at and @push_speed <= car_length
+
+  // An engine holds its cars still.
+  claim every cut in @cuts { cut.nose < track_end or cut.speed == 0 }
 
   // Coupled cars stand in the order that they came over the hump.
   claim every cut in @cuts { is_in_order(cut.cars, @humped) }
@@ -136,48 +140,87 @@ pub fn Yard.squeeze(edit self, junction: Junction) {
 pub fn Yard.advance(edit self) {
   claim @switches == old @switches and @cars == old @cars
 
+  spec start = old @cuts
+  spec brakes = old @brakes
+
   // Every cut is still there, by itself or as a part of a longer one.
-  claim every before in old @cuts {
+  claim every before in start {
     any after in @cuts {
-      any place in 0..after.cars.size { has_rolled_into(before, after, place, @switches) }
+      any place in 0..after.cars.size { has_rolled_into(before, after, place, @switches, brakes) }
+    }
+  }
+
+  // Each new contact has the speed at which its cars really met.
+  claim every new in (old @contacts).size..@contacts.size {
+    any index in 0..start.size {
+      any after in @cuts {
+        any place in 0..after.cars.size {
+          has_rolled_into(start[index], after, place, @switches, brakes)
+            and is_true_contact(@contacts[new], start[..index], start[index], after, place, brakes)
+        }
+      }
     }
   }
 
   // For each cut that has rolled, the index of the cut that it's in now, and its place in that.
   spec var into: List<Int> = []
   spec var places: List<Int> = []
+
+  // For each new contact, the cut that made it.
+  spec var makers: List<Int> = []
+  spec known = @contacts.size
   var at = 0
   while at < @cuts.size {
-    invariant @switches == old @switches and @cars == old @cars and @brakes == old @brakes
-    invariant at <= @cuts.size and places.size == into.size and into.size <= (old @cuts).size
-    invariant @cuts[at..] == (old @cuts)[into.size..]
+    invariant @switches == old @switches and @cars == old @cars and @brakes == brakes
+    invariant at <= @cuts.size and places.size == into.size and into.size <= start.size
+    invariant @cuts[at..] == start[into.size..]
     invariant every done in 0..into.size {
       0 <= into[done] < at
-        and has_rolled_into((old @cuts)[done], @cuts[into[done]], places[done], @switches)
+        and has_rolled_into(start[done], @cuts[into[done]], places[done], @switches, brakes)
+    }
+
+    invariant every rolled in 0..at {
+      @cuts[rolled].nose == track_end
+        or @cuts[rolled].speed == row_speed(@cuts[rolled].cars, start[..into.size], brakes)
+    }
+
+    invariant @contacts.size == known + makers.size
+    invariant every new in 0..makers.size {
+      index = makers[new]
+      0 <= index < into.size
+        and is_true_contact(
+          @contacts[known + new],
+          start[..index],
+          start[index],
+          @cuts[into[index]],
+          places[index],
+          brakes,
+        )
     }
 
     spec was = @cuts
+    spec index = into.size
+    prove was[at] == start[index]
+    prove start[..index + 1][..index] == start[..index]
+    prove every other in 0..at { was[other].cars.last() != was[at].cars.last() } by {
+      no_car_is_in_two_cuts(self, other, at, was[at].cars[was[at].cars.size - 1])
+    }
+
     if @roll(at) is some(ahead) {
       spec into = into + [ahead]
       spec places = places + [was[ahead].cars.size]
+      prove @cuts[ahead].cars[..was[ahead].cars.size] == was[ahead].cars
     } else {
       spec into = into + [at]
       spec places = places + [0]
       at += 1
     }
+
+    spec makers = if @contacts.size > known + makers.size { makers + [index] } else { makers }
   }
 
   @push()
   @brakes.advance()
-}
-
-// All of `before`'s cars are in `after`, from `place` on, still together and in the same order.
-// They haven't gone backward, and they've taken each switch the way that it's set.
-spec fn has_rolled_into(before: Cut, after: Cut, place: Int, switches: Switches) -> Bool {
-  0 <= place <= after.cars.size - before.cars.size
-    and after.cars[place..place + before.cars.size] == before.cars
-    and after.nose - place * car_length >= before.nose
-    and after.line == switches.follow(before.line, after.nose)
 }
 
 // Moves a cut as far as its speed takes it, or until it touches something. If that's another cut,
@@ -185,32 +228,33 @@ spec fn has_rolled_into(before: Cut, after: Cut, place: Int, switches: Switches)
 fn Yard.roll(edit self, at: Size) -> Size? {
   require at < @cuts.size
   spec before = old @cuts[at]
+  spec speed = free_speed(before, old @brakes)
   claim if result is some(ahead) {
+    front = (old @cuts)[ahead]
+    joined = @cuts[ahead]
     ahead < at
-      and @cuts == (old @cuts).without(at).with_item_at(ahead, @cuts[ahead])
-      and @cuts[ahead].nose == (old @cuts)[ahead].nose
-      and @cuts[ahead].line == (old @cuts)[ahead].line
-      and has_rolled_into(before, @cuts[ahead], (old @cuts)[ahead].cars.size, @switches)
-      and @cuts[ahead].cars == (old @cuts)[ahead].cars + before.cars
-      and is_one_more(
-        @contacts,
-        old @contacts,
-        before.cars[0],
-        (before.next_speed(@brakes) - (old @cuts)[ahead].speed).abs(),
-      )
+      and @cuts == (old @cuts).without(at).with_item_at(ahead, joined)
+      and joined.nose == front.nose
+      and joined.line == front.line
+      and joined.cars == front.cars + before.cars
+      and (joined.nose == track_end
+        or joined.speed == shared_speed(front.cars, front.speed, before.cars, speed))
+      and has_rolled_into(before, joined, front.cars.size, @switches, @brakes)
+      and is_one_more(@contacts, old @contacts, before.cars[0], (speed - front.speed).abs())
   }
 
   claim if result is none {
     @cuts.size == (old @cuts).size
       and @cuts == (old @cuts).with_item_at(at, @cuts[at])
       and @cuts[at].cars == before.cars
-      and has_rolled_into(before, @cuts[at], 0, @switches)
+      and (@cuts[at].nose == track_end or @cuts[at].speed == speed)
+      and has_rolled_into(before, @cuts[at], 0, @switches, @brakes)
   }
 
   // Reaching the engine is one contact, at the car's whole speed.
   claim if result is none {
-    if @cuts[at].is_home() and not before.is_home() {
-      is_one_more(@contacts, old @contacts, before.cars[0], before.next_speed(@brakes))
+    if @cuts[at].nose == track_end and before.nose != track_end {
+      is_one_more(@contacts, old @contacts, before.cars[0], speed)
     } else {
       @contacts == old @contacts
     }
@@ -244,6 +288,10 @@ fn Yard.clear_until(self, at: Size) -> Int {
     if leads_to(ahead.line, @switches.follow(@cuts[at].line, track_end)) {
       result <= tail_of(ahead)
     }
+  }
+
+  claim result == track_end or any ahead in @cuts[..at] {
+    leads_to(ahead.line, @switches.follow(@cuts[at].line, track_end)) and result == tail_of(ahead)
   }
 
   bound_for = @switches.follow(@cuts[at].line, track_end)
@@ -304,4 +352,11 @@ pub proof fn numbers_are_unique(cars: [Car], car: Car) {
   claim cars.count(each => each == car) <= if car.number <= cars.size { 1 } else { 0 }
 
   if cars.size > 0 { numbers_are_unique(cars[..cars.size - 1], car) }
+}
+
+pub proof fn no_car_is_in_two_cuts(yard: Yard, first: Int, second: Int, car: Car) {
+  require 0 <= first < second < yard.cuts.size
+  claim not (yard.cuts[first].cars.has(car) and yard.cuts[second].cars.has(car))
+
+  numbers_are_unique(yard.cars[..yard.humped], car)
 }
