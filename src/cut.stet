@@ -37,11 +37,18 @@ pub type Brakes { ticks_left: [Size; 3] = [0; 3] }
 
 pub fn Brakes.new() -> Brakes { Brakes {} }
 
+// The ticks that the three brakes have left between them.
+pub spec fn grip_left(brakes: Brakes) -> Int {
+  brakes.ticks_left[0] + brakes.ticks_left[1] + brakes.ticks_left[2]
+}
+
 pub fn Brakes.squeeze(edit self, junction: Junction) { @ticks_left[Int(junction)] = squeeze_ticks }
 
 pub fn Brakes.is_gripping(self, junction: Junction) -> Bool { @ticks_left[Int(junction)] > 0 }
 
 pub fn Brakes.advance(edit self) {
+  claim every at in 0..3 { @ticks_left[at] == max((old @ticks_left)[at] - 1, 0) }
+
   for edit ticks in @ticks_left {
     if ticks > 0 { ticks -= 1 }
   }
@@ -178,7 +185,15 @@ pub fn Cut.next_speed(self, brakes: Brakes) -> Speed {
 }
 
 // Whether the cut has stopped, and wouldn't move even with every brake off.
-pub fn Cut.is_at_rest(self) -> Bool { @speed == 0 and @next_speed(Brakes.new()) == 0 }
+pub fn Cut.is_at_rest(self) -> Bool {
+  claim result == stays_put(self, Brakes.new())
+
+  @speed == 0 and @next_speed(Brakes.new()) == 0
+}
+
+pub spec fn stays_put(cut: Cut, brakes: Brakes) -> Bool {
+  cut.speed == 0 and free_speed(cut, brakes) == 0
+}
 
 // The speed of two rows of cars once they're coupled: their whole momentum over their whole weight.
 pub spec fn shared_speed(front: [Car], front_speed: Int, back: [Car], back_speed: Int) -> Int {

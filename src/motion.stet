@@ -53,3 +53,9 @@ pub spec fn is_true_contact(
   contact.car == before.cars[0]
     and contact.closing_speed == (free_speed(before, brakes) - speed_ahead).abs()
 }
+
+// This falls whenever a cut moves, stops or joins another. Distance counts double, so that it also
+// falls when a cut starts to move.
+pub spec fn rolling_left(cuts: [Cut]) -> Int {
+  cuts.sum(cut => 2 * (track_end - cut.nose) + if cut.speed > 0 { 1 } else { 0 })
+}

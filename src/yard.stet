@@ -1,8 +1,11 @@
 // The yard during a shift: where every car is, and the only ways that this can change.
 import ./contact { Contact }
-import ./cut { Brakes, Car, Cut, Speed, Weight, free_speed, has_car_on, shared_speed, tail_of }
+import ./cut {
+  Brakes, Car, Cut, Speed, Weight, free_speed, grip_left, has_car_on, shared_speed, stays_put,
+  tail_of,
+}
 import ./layout { Junction, Side, Switches, Track, car_length, leads_to, track_end }
-import ./motion { has_rolled_into, is_true_contact, row_speed }
+import ./motion { has_rolled_into, is_true_contact, rolling_left, row_speed }
 
 // A car rolls free once its middle is over the crest, which is when its nose is here.
 const release_at = layout.crest + car_length / 2
@@ -34,7 +37,7 @@ pub type Yard {
     every earlier in 0..later { keeps_behind(@cuts[later], @cuts[earlier]) }
   }
   claim every cut in @cuts { @pushed_to <= tail_of(cut) and cut.nose <= track_end }
-  claim 0 <= @pushed_to < release_at and @push_speed <= car_length
+  claim 0 <= @pushed_to < release_at and 1 <= @push_speed <= car_length
 
   // An engine holds its cars still.
   claim every cut in @cuts { cut.nose < track_end or cut.speed == 0 }
@@ -100,6 +103,21 @@ spec fn is_in_order(cars: [Car], humped: Int) -> Bool {
     and cars[0].number <= cars[cars.size - 1].number <= humped
 }
 
+// Nothing more can happen: no car is moving or would move with the brakes off, and the hump has no
+// cars left or has one in its way.
+pub spec fn has_ended(yard: Yard) -> Bool {
+  (every cut in yard.cuts { stays_put(cut, Brakes.new()) })
+    and (yard.humped == yard.cars.size
+      or any cut in yard.cuts { tail_of(cut) <= yard.pushed_to + yard.push_speed })
+}
+
+// A limit on the ticks that the shift has left, if no brake is squeezed again. It's far too high to
+// be an estimate. It doesn't depend on the switches.
+spec fn work_left(yard: Yard) -> Int {
+  pushing_left = (yard.cars.size - yard.humped) * 2 * track_end + release_at - yard.pushed_to
+  pushing_left + rolling_left(yard.cuts) + grip_left(yard.brakes)
+}
+
 pub fn Yard.new(waybills: [Waybill], headway: Headway) -> Yard {
   var cars = List<Car>()
   for at, waybill in waybills {
@@ -162,6 +180,10 @@ pub fn Yard.advance(edit self) {
     }
   }
 
+  // Every tick brings the end of the shift nearer.
+  claim terminates
+  claim has_ended(old self) or 0 <= work_left(self) < work_left(old self)
+
   // For each cut that has rolled, the index of the cut that it's in now, and its place in that.
   spec var into: List<Int> = []
   spec var places: List<Int> = []
@@ -171,6 +193,12 @@ pub fn Yard.advance(edit self) {
   spec known = @contacts.size
   var at = 0
   while at < @cuts.size {
+    decreases @cuts.size - at
+    invariant @humped == old @humped
+      and @pushed_to == old @pushed_to
+      and @push_speed == old @push_speed
+    invariant rolling_left(@cuts) < rolling_left(start)
+      or (@cuts == start and every cut in start[..at] { stays_put(cut, brakes) })
     invariant @switches == old @switches and @cars == old @cars and @brakes == brakes
     invariant at <= @cuts.size and places.size == into.size and into.size <= start.size
     invariant @cuts[at..] == start[into.size..]
@@ -260,6 +288,12 @@ fn Yard.roll(edit self, at: Size) -> Size? {
     }
   }
 
+  claim if stays_put(before, @brakes) {
+    @cuts == old @cuts
+  } else {
+    rolling_left(@cuts) < rolling_left(old @cuts)
+  }
+
   if @cuts[at].is_home() { return none }
 
   clear = @clear_until(at)
@@ -328,6 +362,12 @@ fn Yard.can_push(self) -> Bool {
 }
 
 fn Yard.push(edit self) {
+  claim work_left(self) <= work_left(old self)
+  claim if old @humped < @cars.size
+      and every cut in old @cuts { tail_of(cut) > old @pushed_to + @push_speed } {
+    work_left(self) < work_left(old self)
+  }
+
   if not @can_push() { return }
   @pushed_to += @push_speed
   if @pushed_to < release_at { return }
@@ -339,7 +379,11 @@ fn Yard.push(edit self) {
 
 // Whether nothing more can happen: every car is at rest, and either the last has been let go or the
 // cars have backed up to the hump.
-pub fn Yard.is_over(self) -> Bool { not @can_push() and @cuts.all(cut => cut.is_at_rest()) }
+pub fn Yard.is_over(self) -> Bool {
+  claim result == has_ended(self)
+
+  not @can_push() and @cuts.all(cut => cut.is_at_rest())
+}
 
 pub proof fn no_car_has_two_contacts(yard: Yard, car: Car) {
   claim yard.contacts.count(contact => contact.car == car) <= 1
