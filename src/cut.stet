@@ -37,9 +37,8 @@ pub type Brakes { ticks_left: [Size; 3] = [0; 3] }
 
 pub fn Brakes.new() -> Brakes { Brakes {} }
 
-// The ticks that the three brakes have left between them.
-pub spec fn grip_left(brakes: Brakes) -> Int {
-  brakes.ticks_left[0] + brakes.ticks_left[1] + brakes.ticks_left[2]
+pub spec fn grip_left(brakes: Brakes, junction: Junction) -> Int {
+  brakes.ticks_left[Int(junction)]
 }
 
 pub fn Brakes.squeeze(edit self, junction: Junction) { @ticks_left[Int(junction)] = squeeze_ticks }
@@ -47,7 +46,9 @@ pub fn Brakes.squeeze(edit self, junction: Junction) { @ticks_left[Int(junction)
 pub fn Brakes.is_gripping(self, junction: Junction) -> Bool { @ticks_left[Int(junction)] > 0 }
 
 pub fn Brakes.advance(edit self) {
-  claim every at in 0..3 { @ticks_left[at] == max((old @ticks_left)[at] - 1, 0) }
+  claim every junction: Junction {
+    grip_left(self, junction) == max(grip_left(old self, junction) - 1, 0)
+  }
 
   for edit ticks in @ticks_left {
     if ticks > 0 { ticks -= 1 }
@@ -138,7 +139,7 @@ spec fn force_on(car: Car, line: Line, nose: Int, brakes: Brakes) -> Int {
 }
 
 spec fn grip_on(line: Line, nose: Int, junction: Junction, brakes: Brakes) -> Int {
-  is_gripped = brakes.ticks_left[Int(junction)] > 0
+  is_gripped = grip_left(brakes, junction) > 0
     and leads_to(junction.approach, line)
     and junction.brake_at < nose < junction.brake_at + layout.brake_length + car_length
   if is_gripped { brake_force } else { 0 }

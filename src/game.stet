@@ -21,6 +21,10 @@ pub type Game {
   // The latest news, oldest first.
   pub readonly news: List<News> = [],
 }
+  // A game keeps to one yard, so its cars and its damage are never reset.
+  claim every method {
+    @yard.cars == (old @yard).cars and (old @yard).contacts.is_prefix_of(@yard.contacts)
+  }
 
 pub fn Game.new(shift: Shift, seed: u64) -> Game { Game { shift, yard: shift.deal(seed) } }
 
@@ -31,6 +35,8 @@ pub fn Game.throw(edit self, junction: Junction) {
 pub fn Game.squeeze(edit self, junction: Junction) { @yard.squeeze(junction) }
 
 pub fn Game.advance(edit self) {
+  claim Yard.advance.calls.size == 1
+
   before = Report.new(@yard)
   known_contacts = @yard.contacts.size
   @yard.advance()

@@ -115,7 +115,9 @@ pub spec fn has_ended(yard: Yard) -> Bool {
 // be an estimate. It doesn't depend on the switches.
 spec fn work_left(yard: Yard) -> Int {
   pushing_left = (yard.cars.size - yard.humped) * 2 * track_end + release_at - yard.pushed_to
-  pushing_left + rolling_left(yard.cuts) + grip_left(yard.brakes)
+  braking_left =
+    grip_left(yard.brakes, :first) + grip_left(yard.brakes, :upper) + grip_left(yard.brakes, :lower)
+  pushing_left + rolling_left(yard.cuts) + braking_left
 }
 
 pub fn Yard.new(waybills: [Waybill], headway: Headway) -> Yard {
@@ -150,6 +152,11 @@ pub fn Yard.throw(edit self, junction: Junction) -> Bool {
 pub fn Yard.squeeze(edit self, junction: Junction) {
   claim identical(self, Yard { ..old self, brakes: @brakes })
 
+  // That brake grips for five ticks from now, however long it had left.
+  claim every other: Junction {
+    grip_left(@brakes, other) == if other == junction { 5 } else { grip_left(old @brakes, other) }
+  }
+
   @brakes.squeeze(junction)
 }
 
@@ -157,6 +164,9 @@ pub fn Yard.squeeze(edit self, junction: Junction) {
 // of it is now.
 pub fn Yard.advance(edit self) {
   claim @switches == old @switches and @cars == old @cars
+  claim every junction: Junction {
+    grip_left(@brakes, junction) == max(grip_left(old @brakes, junction) - 1, 0)
+  }
 
   spec start = old @cuts
   spec brakes = old @brakes
@@ -178,6 +188,13 @@ pub fn Yard.advance(edit self) {
         }
       }
     }
+  }
+
+  // A cut carries on at the speed that its cars share, unless it's home or has just been let go.
+  claim every after in @cuts {
+    after.nose == track_end
+      or after.cars[0].number > old @humped
+      or after.speed == row_speed(after.cars, start, brakes)
   }
 
   // Every tick brings the end of the shift nearer.
@@ -247,6 +264,8 @@ pub fn Yard.advance(edit self) {
     spec makers = if @contacts.size > known + makers.size { makers + [index] } else { makers }
   }
 
+  // Without this step, the proof of the speeds is slow.
+  prove start[..into.size] == start
   @push()
   @brakes.advance()
 }
@@ -362,6 +381,10 @@ fn Yard.can_push(self) -> Bool {
 }
 
 fn Yard.push(edit self) {
+  claim @cuts == old @cuts
+    or (@cuts.size == (old @cuts).size + 1
+      and @cuts[..@cuts.size - 1] == old @cuts
+      and @cuts[@cuts.size - 1].cars[0].number > old @humped)
   claim work_left(self) <= work_left(old self)
   claim if old @humped < @cars.size
       and every cut in old @cuts { tail_of(cut) > old @pushed_to + @push_speed } {
