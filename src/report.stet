@@ -1,6 +1,6 @@
 // What became of each car and each train. It can be asked at any time, for the running score.
-import ./contact { Contact }
-import ./cut { Car, Cut }
+import ./contact { Contact, crates_for }
+import ./cut { Car, Cut, mph }
 import ./layout { Line, Track, leads_to }
 import ./yard { Yard }
 
@@ -49,6 +49,11 @@ pub data Report {
 }
 
 pub fn Report.new(yard: Yard) -> Report {
+  // The total is what the contacts broke, and the crashes that are listed add up to it.
+  claim result.crates_broken == yard.contacts.sum(contact => crates_for(contact.closing_speed))
+  claim result.crashes == yard.contacts.filter(contact => contact.closing_speed > 4 * mph)
+  claim result.crates_broken == result.crashes.sum(crash => crates_for(crash.closing_speed))
+
   var misrouted = List<Stray>(), stranded = List<Car>()
   for cut in yard.cuts {
     for car in cut.cars {

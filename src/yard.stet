@@ -1,5 +1,5 @@
 // The yard during a shift: where every car is, and the only ways that this can change.
-import ./contact { Contact }
+import ./contact { Contact, crates_for }
 import ./cut {
   Brakes, Car, Cut, Speed, Weight, free_speed, grip_left, has_car_on, shared_speed, stays_put,
   tail_of,
@@ -373,7 +373,11 @@ fn contact_of(behind: Cut, speed_ahead: Speed) -> Contact {
   Contact { car: behind.cars[0], closing_speed, line: behind.line, position: behind.nose }
 }
 
-pub fn Yard.crates_broken(self) -> Int { @contacts.sum(contact => contact.crates()) }
+pub fn Yard.crates_broken(self) -> Int {
+  claim result == @contacts.sum(contact => crates_for(contact.closing_speed))
+
+  @contacts.sum(contact => contact.crates())
+}
 
 // The hump's engine waits while there's a car in its way.
 fn Yard.can_push(self) -> Bool {
