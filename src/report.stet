@@ -1,13 +1,35 @@
 // What became of each car and each train. It can be asked at any time, for the running score.
 import ./contact { Contact, crates_for }
-import ./cut { Car, Cut, mph }
-import ./layout { Line, Track, leads_to }
-import ./yard { Yard }
+import ./cut { Brakes, Car, Cut, mph, stays_put }
+import ./layout { Line, Track, leads_to, track_end, turns_to }
+import ./yard { Yard, has_ended, numbers_are_unique }
 
 pub type Fate = rolling | delivered | stranded | misrouted
 
+// The car's cut has made a turn that isn't on the way to the car's train.
+pub spec fn is_astray(cut: Cut, car: Car) -> Bool {
+  not turns_to(cut.line).is_prefix_of(turns_to(car.train.line))
+}
+
+// The car is on its way, but has stopped for good unless another pushes it.
+pub spec fn is_stranded(cut: Cut, car: Car) -> Bool {
+  not is_astray(cut, car) and cut.nose < track_end and stays_put(cut, Brakes.new())
+}
+
+pub spec fn is_at_engine(cut: Cut, track: Track) -> Bool {
+  cut.line == track.line and cut.nose == track_end
+}
+
+// How many times a car is among those in the yard, if only the cuts that pass a test are searched.
+pub spec fn times_in(cuts: [Cut], car: Car, is_searched: fn(Cut) -> Bool) -> Int {
+  cuts.sum(cut => if is_searched(cut) { cut.cars.count(each => each == car) } else { 0 })
+}
+
 // The fate of one of this cut's cars.
 pub fn fate(cut: Cut, car: Car) -> Fate {
+  claim (result is :misrouted) == is_astray(cut, car)
+  claim if cut.nose <= track_end { (result is :stranded) == is_stranded(cut, car) }
+
   if not leads_to(cut.line, car.train.line) { return :misrouted }
   if cut.is_home() { return :delivered }
   if cut.is_at_rest() { :stranded } else { :rolling }
@@ -27,6 +49,16 @@ pub fn Train.is_mixed(self) -> Bool {
 pub fn Train.is_complete(self) -> Bool { @coupled.size >= @booked and not @is_mixed() }
 
 pub fn train_on(yard: Yard, track: Track) -> Train {
+  claim result.track == track and result.booked == yard.cars.count(car => car.train == track)
+  claim every cut in yard.cuts {
+    if is_at_engine(cut, track) { result.coupled == cut.cars }
+  }
+
+  claim every car: Car {
+    result.coupled.count(each => each == car)
+      == times_in(yard.cuts, car, cut => is_at_engine(cut, track))
+  }
+
   home = yard.cuts.first_where(cut => cut.line == track.line and cut.is_home())
   Train {
     track,
@@ -54,9 +86,84 @@ pub fn Report.new(yard: Yard) -> Report {
   claim result.crashes == yard.contacts.filter(contact => contact.closing_speed > 4 * mph)
   claim result.crates_broken == result.crashes.sum(crash => crates_for(crash.closing_speed))
 
+  // A car is listed as misrouted or stranded exactly when it is, and with the line that it's on.
+  claim every car: Car {
+    result.misrouted.count(stray => stray.car == car)
+      == times_in(yard.cuts, car, cut => is_astray(cut, car))
+  }
+
+  claim every stray in result.misrouted {
+    any cut in yard.cuts { cut.line == stray.line and cut.cars.has(stray.car) }
+  }
+
+  claim every car: Car {
+    result.stranded.count(each => each == car)
+      == times_in(yard.cuts, car, cut => is_stranded(cut, car))
+  }
+
+  claim result.trains.size == 4
+    and every track: Track { result.trains[Int(track)] == train_on(yard, track) }
+  claim result.waiting == yard.cars.size - yard.humped
+
+  // At the end, each car that was let go is in its own train, misrouted or stranded, and only one.
+  claim if has_ended(yard) {
+    every car in yard.cars[..yard.humped] {
+      result.trains[Int(car.train)].coupled.count(each => each == car)
+          + result.misrouted.count(stray => stray.car == car)
+          + result.stranded.count(each => each == car)
+        == 1
+    }
+  } by {
+    prove every car in yard.cars[..yard.humped] {
+      not has_ended(yard)
+        or times_in(yard.cuts, car, cut => is_at_engine(cut, car.train))
+            + times_in(yard.cuts, car, cut => is_astray(cut, car))
+            + times_in(yard.cuts, car, cut => is_stranded(cut, car))
+          == 1
+    } by {
+      has_one_fate(yard, car)
+    }
+  }
+
   var misrouted = List<Stray>(), stranded = List<Car>()
-  for cut in yard.cuts {
-    for car in cut.cars {
+  for at, cut in yard.cuts {
+    invariant every car: Car {
+      misrouted.count(stray => stray.car == car)
+        == times_in(yard.cuts[..at], car, each => is_astray(each, car))
+    }
+
+    invariant every car: Car {
+      stranded.count(each => each == car)
+        == times_in(yard.cuts[..at], car, each => is_stranded(each, car))
+    }
+
+    invariant every stray in misrouted {
+      any each in yard.cuts { each.line == stray.line and each.cars.has(stray.car) }
+    }
+
+    spec strays_before = misrouted
+    spec stranded_before = stranded
+    for place, car in cut.cars {
+      invariant every other: Car {
+        misrouted.count(stray => stray.car == other)
+          == strays_before.count(stray => stray.car == other)
+            + if is_astray(cut, other) { cut.cars[..place].count(each => each == other) } else { 0 }
+      }
+
+      invariant every other: Car {
+        stranded.count(each => each == other)
+          == stranded_before.count(each => each == other)
+            + if is_stranded(cut, other) {
+              cut.cars[..place].count(each => each == other)
+            } else {
+              0
+            }
+      }
+
+      invariant every stray in misrouted {
+        any each in yard.cuts { each.line == stray.line and each.cars.has(stray.car) }
+      }
+
       match fate(cut, car) {
         :misrouted => misrouted.push(Stray { car, line: cut.line })
         :stranded => stranded.push(car)
@@ -79,4 +186,36 @@ pub fn Report.trains_completed(self) -> Size { @trains.count(train => train.is_c
 
 pub fn Report.is_faultless(self) -> Bool {
   @trains_completed() == @trains.size and @crates_broken == 0
+}
+
+proof fn has_one_fate(yard: Yard, car: Car) {
+  require yard.cars[..yard.humped].has(car)
+  claim if has_ended(yard) {
+    times_in(yard.cuts, car, cut => is_at_engine(cut, car.train))
+        + times_in(yard.cuts, car, cut => is_astray(cut, car))
+        + times_in(yard.cuts, car, cut => is_stranded(cut, car))
+      == 1
+  }
+
+  if not has_ended(yard) { return }
+  numbers_are_unique(yard.cars[..yard.humped], car)
+  prove yard.cars[..yard.humped].count(each => each == car) == 1
+  prove every cut in yard.cuts {
+    Int(is_at_engine(cut, car.train)) + Int(is_astray(cut, car)) + Int(is_stranded(cut, car)) == 1
+  }
+
+  fates_add_up(yard.cuts, car)
+}
+
+proof fn fates_add_up(cuts: [Cut], car: Car) {
+  require every cut in cuts {
+    Int(is_at_engine(cut, car.train)) + Int(is_astray(cut, car)) + Int(is_stranded(cut, car)) == 1
+  }
+
+  claim times_in(cuts, car, cut => is_at_engine(cut, car.train))
+      + times_in(cuts, car, cut => is_astray(cut, car))
+      + times_in(cuts, car, cut => is_stranded(cut, car))
+    == cuts.sum(cut => cut.cars.count(each => each == car))
+
+  if cuts.size > 0 { fates_add_up(cuts[..cuts.size - 1], car) }
 }
