@@ -1,4 +1,6 @@
 // What became of each car and each train. It can be asked at any time, for the running score.
+part report_lemmas
+
 import ./contact { Contact, crates_for }
 import ./cut { Brakes, Car, Cut, mph, stays_put }
 import ./layout { Line, Track, leads_to, track_end, turns_to }
@@ -48,6 +50,11 @@ pub fn Train.is_mixed(self) -> Bool {
 
 pub fn Train.is_complete(self) -> Bool { @coupled.size >= @booked and not @is_mixed() }
 
+// None of these cars that belongs on the track is behind one that doesn't.
+pub spec fn has_strays_last(cars: [Car], track: Track) -> Bool {
+  every at in 1..cars.size { cars[at].train != track or cars[at - 1].train == track }
+}
+
 pub fn train_on(yard: Yard, track: Track) -> Train {
   claim result.track == track and result.booked == yard.cars.count(car => car.train == track)
   claim every cut in yard.cuts {
@@ -57,6 +64,21 @@ pub fn train_on(yard: Yard, track: Track) -> Train {
   claim every car: Car {
     result.coupled.count(each => each == car)
       == times_in(yard.cuts, car, cut => is_at_engine(cut, track))
+  }
+
+  // A train is complete when all of its cars are coupled to its engine, with no stray among them.
+  claim result.is_complete()
+      == ((every car in yard.cars { car.train != track or result.coupled.has(car) })
+        and has_strays_last(result.coupled, track)) by {
+    prove every car: Car {
+      result.coupled.count(each => each == car) <= yard.cars.count(each => each == car) <= 1
+    } by {
+      numbers_are_unique(yard.cars, car)
+      searching_fewer_finds_fewer(yard.cuts, car, track)
+    }
+
+    full_count_has_every_car(result.coupled, yard.cars, track)
+    own_cars_come_first(result.coupled, result.booked, track)
   }
 
   home = yard.cuts.first_where(cut => cut.line == track.line and cut.is_home())
@@ -125,6 +147,12 @@ pub fn Report.new(yard: Yard) -> Report {
     }
   }
 
+  // A shift is only called faultless if every car is in its own train, and nothing was broken.
+  claim if result.is_faultless() {
+    (every car in yard.cars { result.trains[Int(car.train)].coupled.has(car) })
+      and every contact in yard.contacts { contact.closing_speed <= 4 * mph }
+  }
+
   var misrouted = List<Stray>(), stranded = List<Car>()
   for at, cut in yard.cuts {
     invariant every car: Car {
@@ -186,36 +214,4 @@ pub fn Report.trains_completed(self) -> Size { @trains.count(train => train.is_c
 
 pub fn Report.is_faultless(self) -> Bool {
   @trains_completed() == @trains.size and @crates_broken == 0
-}
-
-proof fn has_one_fate(yard: Yard, car: Car) {
-  require yard.cars[..yard.humped].has(car)
-  claim if has_ended(yard) {
-    times_in(yard.cuts, car, cut => is_at_engine(cut, car.train))
-        + times_in(yard.cuts, car, cut => is_astray(cut, car))
-        + times_in(yard.cuts, car, cut => is_stranded(cut, car))
-      == 1
-  }
-
-  if not has_ended(yard) { return }
-  numbers_are_unique(yard.cars[..yard.humped], car)
-  prove yard.cars[..yard.humped].count(each => each == car) == 1
-  prove every cut in yard.cuts {
-    Int(is_at_engine(cut, car.train)) + Int(is_astray(cut, car)) + Int(is_stranded(cut, car)) == 1
-  }
-
-  fates_add_up(yard.cuts, car)
-}
-
-proof fn fates_add_up(cuts: [Cut], car: Car) {
-  require every cut in cuts {
-    Int(is_at_engine(cut, car.train)) + Int(is_astray(cut, car)) + Int(is_stranded(cut, car)) == 1
-  }
-
-  claim times_in(cuts, car, cut => is_at_engine(cut, car.train))
-      + times_in(cuts, car, cut => is_astray(cut, car))
-      + times_in(cuts, car, cut => is_stranded(cut, car))
-    == cuts.sum(cut => cut.cars.count(each => each == car))
-
-  if cuts.size > 0 { fates_add_up(cuts[..cuts.size - 1], car) }
 }
