@@ -157,3 +157,23 @@ test "cars that all go to one track back up to the hump, which ends the shift" {
   yard.finish()
   expect not yard.waiting().is_empty() and yard.is_locked(:first) and yard.is_locked(:upper)
 }
+
+// After this tick's drag they're going 1980, 5980 and 11_980. The first two then share 3980.
+test "in a pile-up, the last car meets the speed that the first two have just shared" {
+  var yard = placed([(60, 2 * mph), (55, 6 * mph), (50, 12 * mph)])
+  yard.cuts[2].nose = 52 * layout.cell - 2
+  yard.cuts[1].nose = 56 * layout.cell - 1
+  yard.advance()
+  expect yard.contacts.map(contact => (contact.car.number, contact.closing_speed))
+    == [(2, 4 * mph), (3, 8 * mph)]
+  expect yard.cuts.map(cut => (numbers(cut), cut.speed)) == [([1, 2, 3], 6646)]
+  expect yard.crates_broken() == 4
+}
+
+test "a car couples if it only just touches, and not if it stops a hair short" {
+  gap = each(0, 1)
+  var yard = placed([(60, 0), (55, 25)])
+  yard.cuts[1].nose = 56 * layout.cell - 5 - gap
+  yard.finish()
+  expect yard.cuts.size == 1 + gap and yard.contacts.size == 1 - gap
+}
