@@ -7,13 +7,15 @@ import ./game { Game }
 import ./layout { Line, Track }
 import ./look
 import ./report { Report, Stray, Train }
+import ./shift { Shift }
 
 const entries_width = 76
 const entry_gap = 2
 
-pub fn show(game: Game) {
-  list = Report.new(game.yard)
-  ui.panel("End of the {game.shift.title.lower_ascii()} shift", height: :fill, () => {
+pub fn show(game: Game) { show_list(game.shift, Report.new(game.yard)) }
+
+fn show_list(shift: Shift, list: Report) {
+  ui.panel("End of the {shift.title.lower_ascii()} shift", height: :fill, () => {
     ui.label("Trains completed: {list.trains_completed()} of {list.trains.size}", style: look.bold)
     for train in list.trains { ui.styled_text(train_line(train)) }
     ui.label("")

@@ -1,6 +1,10 @@
-import ./cut { Cut }
-import ./layout
+import random
+import ./app { App }
+import ./cut { Cut, Speed, Weight }
+import ./layout { Junction }
 import ./player
+import ./view
+import ./yard { Waybill, Yard }
 
 type Habit = idle | careful | never_brakes | overbrakes
 
@@ -21,8 +25,12 @@ fn screen_after(habit: Habit) -> Text {
     for _ in 0..player.ticks_per_key { game.advance() }
   }
 
+  screen_of(Report.new(game.yard))
+}
+
+fn screen_of(list: Report) -> Text {
   var session = ui.Session.new((80, 23))  // The last row is for the keys.
-  session.render((edit provider) => with ui.View = edit provider { show(game) }).text()
+  session.render((edit provider) => with ui.View = edit provider { show_list(:night, list) }).text()
 }
 
 fn is_last_and_moving(cut: Cut) -> Bool {
@@ -53,4 +61,123 @@ test "a blocked yard is explained, and the longest possible train fits on its ro
   expect screen.contains("Cars misrouted: 12") and screen.count("→A") == 12
   expect screen.lines().any(line => line.contains("✗ mix  Alder") and line.count("[") == 16)
   expect screen.contains("The yard backed up to the hump, with 8 cars still to go.")
+}
+
+// What's written inside the border, with one space between words.
+fn words_on(screen: Str) -> Text {
+  rows = screen.lines()[1..22].map(row => "{row.trim_prefix("│").trim_suffix("│")}")
+  rows.join(" ").words().list().join(" ")
+}
+
+// Every word that the list should have before its verdict, in order.
+fn words_for(list: Report) -> Text {
+  var words = "Trains completed: {list.trains.count(train => train.is_complete())} of 4"
+  for train in list.trains {
+    own = train.coupled.count(car => car.train == train.track)
+    words.add(if train.is_complete() { " ✓" } else { " ✗" })
+    words.add(if train.is_mixed() { " mix" } else { " {own}/{train.booked}" })
+    words.add(" {train.track.town}")
+    if not train.coupled.is_empty() { words.add(" ") }
+    for car in train.coupled { words.add("[{car.train.letter}{look.load(car.weight)}]") }
+  }
+
+  words.add(" Cars misrouted: {list.misrouted.size}")
+  for stray in list.misrouted {
+    ended_on = if stray.line is :lead | :upper | :lower {
+      "jam"
+    } else {
+      stray.line.name.upper_ascii()
+    }
+
+    words.add(" #{stray.car.number} {stray.car.train.letter}→{ended_on}")
+  }
+
+  words.add(" Cars stranded: {list.stranded.size}")
+  for car in list.stranded { words.add(" #{car.number} {car.train.letter}") }
+
+  words.add(" Crates broken: {list.crates_broken}")
+  for crash in list.crashes {
+    tenths = (crash.closing_speed + 99) / 100
+    words.add(" #{crash.car.number}: {(tenths - 31) / 10} at {tenths / 10}.{tenths % 10} mph")
+  }
+
+  words
+}
+
+fn expect_whole_list(screen: Str, list: Report) {
+  expect words_on(screen) == "{words_for(list)} {verdict(list).text}"
+}
+
+// `throws` and `squeezes` are how many ticks in a hundred have a key of each kind.
+fn careless_night(seed: u64, throws: Int, squeezes: Int) -> Game {
+  var game = Game.new(:night, seed), rng = random.new(seed)
+  while not game.yard.is_over() {
+    junction = Junction.all[rng.below(3)]
+    if rng.below(100) < squeezes { game.squeeze(junction) }
+    if rng.below(100) < throws { game.throw(junction) }
+    game.advance()
+  }
+
+  game
+}
+
+// As the player sees it, with the keys below.
+fn smallest_screen(game: Game) -> Text {
+  var app = App { seed: 0, game }, session = ui.Session.new((80, 24))
+  session.render((edit provider) => with ui.View = edit provider { view.show(edit app) }).text()
+}
+
+// These are among the longest lists of 30,000 shifts that were played at random.
+test "a night with strays, stranded cars and crashes together is listed in full" {
+  (seed, throws, squeezes) = each((789, 1, 3), (543, 5, 5), (385, 20, 5))
+  game = careless_night(u64(seed), throws, squeezes)
+  list = Report.new(game.yard)
+  expect list.misrouted.size >= 19 and list.stranded.size >= 1 and list.crashes.size >= 21
+
+  screen = smallest_screen(game)
+  expect_whole_list(screen, list)
+  expect screen.lines()[..23] == screen_of(list).lines() and screen.lines()[23].contains("retry")
+}
+
+test "any careless night is listed in full" (seed: u64, throws: u8, squeezes: u8) {
+  game = careless_night(seed, throws % 21, squeezes % 8)
+  expect_whole_list(smallest_screen(game), Report.new(game.yard))
+}
+
+// The most that a car reaches by itself, on any shift, if it's never braked.
+fn top_speed() -> Speed {
+  var top: Speed = 0
+  for shift in Shift.all {
+    for weight in Weight.all {
+      var yard = Yard.new([Waybill { train: :a, weight }], shift.headway)
+      while not yard.is_over() {
+        yard.advance()
+        for cut in yard.cuts { top = max(top, cut.speed) }
+      }
+    }
+  }
+
+  top
+}
+
+// With 13 strays and 11 stranded cars there's no row to spare. So this fails if a shift gets more
+// cars, or if a car can reach 10 mph, which takes another column.
+test "there's room for every car to crash at top speed, and to be misrouted or stranded too" {
+  closing_speed = top_speed()
+  most = Shift.all.map(shift => shift.car_count()).max() else panic("there are no shifts")
+  cars =
+    List.filled_by(most, at => Car { number: at + 1, train: Track.all[at % 4], weight: :heavy })
+  crashes = cars.map(car => Contact { car, closing_speed, line: :a, position: 0 })
+  for strays in 0..=most {
+    list = Report {
+      trains: Track.all.map(track => Train { track, coupled: cars[..16], booked: 6 }),
+      misrouted: cars[most - strays..].map(car => Stray { car, line: :upper }),
+      stranded: cars[..most - strays],
+      crashes,
+      crates_broken: crashes.sum(crash => crash.crates()),
+      waiting: 0,
+    }
+
+    expect_whole_list(screen_of(list), list)
+  }
 }
