@@ -93,6 +93,9 @@ fn numbers(cut: Cut) -> List<Int> { cut.cars.map(car => car.number) }
 
 // Puts medium cars on track A, each at a column and a speed, with the first one in front.
 fn placed(cars: [(Int, Speed)]) -> Yard {
+  require cars.all(((column, _)) => 44 <= column < 72)
+  require every at in 1..cars.size { cars[at].0 < cars[at - 1].0 - 4 }
+
   var yard = yard_of(cars.map(_ => Weight.medium))
   yard.humped = cars.size
   for at, (column, speed) in cars {
