@@ -26,3 +26,21 @@ test "a careful player finishes without a fault" {
   expect report.crashes.is_empty() and report.stranded.is_empty() and report.misrouted.is_empty()
   expect report.is_faultless()
 }
+
+test "a careful player finishes any deal without a fault" (shift: Shift, seed: u64) {
+  expect played_carefully(shift.deal(seed)).is_faultless()
+}
+
+// A seed would seldom give these. The weights repeat, and the trains come in runs of one length.
+test "a careful player finishes the most lopsided deals without a fault" {
+  shift = each(Shift.all)
+  weights = each<List<Weight>>([:light], [:heavy], [:light, :heavy], [:heavy, :light])
+  trains = each<List<Track>>([:a, :b, :c, :d], [:a, :c, :b, :d])
+  run = each(1, shift.cars_per_train)
+  waybills = List.filled_by(shift.car_count(), at => Waybill {
+    train: trains[at / run % 4],
+    weight: weights[at % weights.size],
+  })
+
+  expect played_carefully(Yard.new(waybills, shift.headway)).is_faultless()
+}

@@ -39,6 +39,17 @@ fn Desk.wait(edit self, time: Duration) {
   }
 }
 
+// Presses the careful player's next key, if there is one, and waits until the one after.
+fn Desk.play_carefully(edit self) {
+  match player.next_move(@yard()) {
+    some(:throw(junction)) => @press("{look.switch_key(junction)}")
+    some(:squeeze(junction)) => @press("{look.brake_key(junction)}")
+    none => {}
+  }
+
+  @wait(tick * player.ticks_per_key)
+}
+
 test "a car is let go every seven seconds on the day shift" {
   var desk = Desk.new()
   desk.wait(6900ms)
@@ -80,6 +91,46 @@ test "a crash is on the radio and in the score" {
   crates = desk.yard().crates_broken()
   expect desk.screen().contains("Crates broken {crates}")
   expect desk.screen().contains("#1 hit at ") and desk.screen().contains("broke {crates} crates!")
+}
+
+test "the score keeps up with a shift that's left to itself" {
+  var desk = Desk.new()
+  while not desk.yard().is_over() {
+    yard = desk.yard()
+    let_go = yard.cuts.sum(cut => cut.cars.size)
+    strays = yard.cuts.sum(cut => cut.cars.count(car => match cut.line {
+      :lead => false
+      :upper => car.train is :c | :d
+      else => car.train != :a
+    }))
+
+    crates = yard.contacts.sum(contact => max(contact.closing_speed - 3001, 0) / 1000)
+    expect desk.screen().lines()[0].trim()
+      == "Day shift   Cars {let_go}/12   Trains 0/4   Misrouted {strays}   Crates broken {crates}"
+    desk.wait(1s)
+  }
+}
+
+test "a completed train is in the score" {
+  var desk = Desk.new()
+  while not desk.screen().contains("train is complete!") {
+    expect desk.screen().contains("Trains 0/4")
+    desk.play_carefully()
+  }
+
+  expect desk.screen().contains("Trains 1/4")
+}
+
+test "a stranded car is on the radio" {
+  var desk = Desk.new()
+  if desk.yard().cars[0].train is :c | :d { desk.press("s") }
+  if desk.yard().cars[0].train is :b | :d { desk.press("wx") }
+  while not desk.yard().cuts.any(cut => cut.is_at_rest()) {
+    if desk.yard().cuts.first() is some(cut) and cut.speed > 2000 { desk.press("um") }
+    desk.wait(tick)
+  }
+
+  expect desk.screen().contains("#1 stopped short of its train.")
 }
 
 test "the title fits, and each number starts its shift" {
@@ -136,16 +187,7 @@ test "a larger terminal has the same screen in its middle" {
 
 test "a whole shift can be won from the keyboard" {
   var desk = Desk.new()
-  while not desk.yard().is_over() {
-    match player.next_move(desk.yard()) {
-      some(:throw(junction)) => desk.press("{look.switch_key(junction)}")
-      some(:squeeze(junction)) => desk.press("{look.brake_key(junction)}")
-      none => {}
-    }
-
-    desk.wait(tick * player.ticks_per_key)
-  }
-
+  while not desk.yard().is_over() { desk.play_carefully() }
   expect desk.screen().contains("A faultless shift.")
   desk.press("q")
   expect desk.session.has_quit()
