@@ -171,12 +171,16 @@ pub fn Cut.next_speed(self, brakes: Brakes) -> Speed {
       .sum(done => force_on(@cars[done], @line, @nose - done * car_length, brakes))
 
     nose = @nose_of(place)
+    spec force_ahead = force
     force += car.weight.tons * (slope(nose - car_length / 2) - car.weight.drag)
     for junction in Junction.all {
       if brakes.is_gripping(junction) and is_in_brake(@line, nose, junction) {
         force -= brake_force
       }
     }
+
+    // Without this step, the proof of the sum is slow.
+    prove force == force_ahead + force_on(car, @line, nose, brakes)
   }
 
   // A cut whose forces balance slows a little, or it could creep along for many minutes. Drag and

@@ -11,12 +11,6 @@ proof fn has_one_fate(yard: Yard, car: Car) {
   }
 
   if not has_ended(yard) { return }
-  numbers_are_unique(yard.cars[..yard.humped], car)
-  prove yard.cars[..yard.humped].count(each => each == car) == 1
-  prove every cut in yard.cuts {
-    Int(is_at_engine(cut, car.train)) + Int(is_astray(cut, car)) + Int(is_stranded(cut, car)) == 1
-  }
-
   fates_add_up(yard.cuts, car)
 }
 
@@ -55,17 +49,14 @@ proof fn full_count_has_every_car(some_cars: [Car], cars: [Car], track: Track) {
   }
 
   rest = cars[..cars.size - 1]
-  prove cars == rest + [last]
-  prove rest.count(each => each == last) == 0
-  prove not rest.has(last)
   if some_cars.find(last) is some(at) {
     full_count_has_every_car(some_cars.without(at), rest, track)
-    prove every car in rest { some_cars.has(car) == some_cars.without(at).has(car) }
   } else {
     full_count_has_every_car(some_cars, rest, track)
   }
 }
 
+// A train's first `booked` cars are its own exactly when it has them all, ahead of any strays.
 proof fn own_cars_come_first(cars: [Car], booked: Int, track: Track) {
   spec found = cars.count(car => car.train == track)
 

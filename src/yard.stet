@@ -211,12 +211,12 @@ pub fn Yard.advance(edit self) {
   var at = 0
   while at < @cuts.size {
     decreases @cuts.size - at
-    invariant @humped == old @humped
-      and @pushed_to == old @pushed_to
-      and @push_speed == old @push_speed
+
+    // Either some cut has made progress, or those that have rolled all stayed put.
     invariant rolling_left(@cuts) < rolling_left(start)
       or (@cuts == start and every cut in start[..at] { stays_put(cut, brakes) })
-    invariant @switches == old @switches and @cars == old @cars and @brakes == brakes
+
+    // The cuts from `at` on haven't been touched, and the rest are where the claims say.
     invariant at <= @cuts.size and places.size == into.size and into.size <= start.size
     invariant @cuts[at..] == start[into.size..]
     invariant every done in 0..into.size {
@@ -246,7 +246,6 @@ pub fn Yard.advance(edit self) {
     spec was = @cuts
     spec index = into.size
     prove was[at] == start[index]
-    prove start[..index + 1][..index] == start[..index]
     prove every other in 0..at { was[other].cars.last() != was[at].cars.last() } by {
       no_car_is_in_two_cuts(self, other, at, was[at].cars[was[at].cars.size - 1])
     }
@@ -254,7 +253,6 @@ pub fn Yard.advance(edit self) {
     if @roll(at) is some(ahead) {
       spec into = into + [ahead]
       spec places = places + [was[ahead].cars.size]
-      prove @cuts[ahead].cars[..was[ahead].cars.size] == was[ahead].cars
     } else {
       spec into = into + [at]
       spec places = places + [0]
@@ -276,6 +274,8 @@ fn Yard.roll(edit self, at: Size) -> Size? {
   require at < @cuts.size
   spec before = old @cuts[at]
   spec speed = free_speed(before, old @brakes)
+
+  // Joining a cut is one contact, at the difference in their speeds.
   claim if result is some(ahead) {
     front = (old @cuts)[ahead]
     joined = @cuts[ahead]
@@ -418,6 +418,7 @@ pub proof fn no_car_has_two_contacts(yard: Yard, car: Car) {
   numbers_are_unique(yard.cars[..yard.humped], car)
 }
 
+// No car is in the list twice, if each is numbered by its place.
 pub proof fn numbers_are_unique(cars: [Car], car: Car) {
   require every at in 0..cars.size { cars[at].number == at + 1 }
   claim cars.count(each => each == car) <= if car.number <= cars.size { 1 } else { 0 }
