@@ -34,20 +34,40 @@ The tag above a car says how it will arrive if you brake it no more: `7.4!` is t
 The shift ends with a list of the trains completed, the cars misrouted or stranded, and the crates broken. A train is complete when all of its cars are coupled to its engine, with no stray among them.
 
 ## What's proved
-These hold for any cars and any sequence of keys. The claims are in src/yard.stet, src/layout.stet and src/contact.stet.
-- A switch never moves while a car is on it, and can always be flipped when none is.
-- A car takes each switch the way that it's set, and keeps to the turns that it has made.
-- No car ever overlaps or passes another on the same rails, or passes the engine.
+These hold for any cars, and for any order of throws, squeezes and ticks. The claims are in src/yard.stet and src/report.stet, and in the layout, cut, contact, motion and game modules beside them.
+
+**Switches**
+- A switch never moves while any part of a car is on it, and can always be flipped when none is.
+- In every tick, a car takes each switch the way that it's set, and keeps to the turns that it has made.
+- The code's map of which lines lead where, and its test for a car on a switch, agree with separate descriptions that only the claims use.
+
+**Cars**
 - Every car that has come over the hump is in the yard exactly once.
-- Coupled cars stand in the order that they came over the hump, and a coupling puts the newcomers behind the others without changing the order of either.
-- When cars couple or reach an engine, one contact is recorded, with the difference in their speeds. That difference alone decides how many crates break: none at a walking pace, and never fewer for a harder hit.
+- No car ever goes backward, overlaps or passes another on the same rails, or passes the engine. It goes as far as its speed takes it, unless it meets something.
+- Cars that touch are coupled, and never part. They stand in the order that they came over the hump, and share their momentum unless an engine holds them.
+
+**Damage**
+- A car has exactly one contact if it's coupled to a car ahead or to an engine, and otherwise none. A contact is never changed or forgotten.
+- Each contact is charged to the car from behind, and has the difference in speed as they met, even if several cars pile up in one tick.
+- That difference alone decides how many crates break: none at a walking pace, and never fewer for a harder hit.
+
+**The score and the final list,** up to the point where they're handed to the screen
+- The crates broken are the total of all the contacts. The crashes that are listed are exactly the contacts above a walking pace, and add up to that total.
+- A car is listed as misrouted exactly when it can't reach its train any more, and as stranded exactly when it could, but has come to rest short of it. At the end, each car that came over the hump is in its own train, misrouted or stranded, and only one of those. The rest are counted as waiting.
+- A train is listed with the cars that are coupled to its engine, in their order. It's complete exactly when all of its own are there, with no stray among them.
+- A shift is only called faultless if every car is in its own train and nothing broke.
+
+**The end of a shift**
+- Once the brakes are left alone, the shift ends, whatever is done with the switches. A player who keeps a car held in the brakes can put that off.
+- It ends exactly when every car is at rest, and the hump has no cars left or has one in its way.
+
+## Where the proofs stop
+- The proof that a shift ends gives no useful limit on how long that takes.
+- The claims share the yard's measurements with the code: where the switches, brakes and slopes are, and how long and heavy a car is. The law for a car's speed is only proved equal to a second statement of itself.
+- The claims are about calls that return. Overflow and indexes that aren't proved are checked as the program runs.
 
 ## What's only tested
-- That cars which touch always couple, and never part.
-- The map of which lines lead where, which the claims share with the code.
-- How cars roll and brake, and the tags that forecast it.
-- That the final list and its totals are true, and that a shift ends. An independent inspector checks these, and the rules about switches and order, through shifts that are played at random.
-- That a shift can be won. A simulated player who presses four keys a second finishes 20 deals of each shift without a fault.
-- The screens and the keys.
-
-Overflow and indexes that aren't proved are checked as the program runs.
+- The measurements, how cars roll and brake, and that a shift ends within minutes of the last key. An independent inspector follows shifts that are played at random. It works out each car's speed and each contact for itself, and checks the rules after every tick, and the list at the end.
+- The deal, the pace of the hump, the tags that forecast an arrival, and the radio.
+- That a shift can be won. A simulated player who presses four keys a second finishes without a fault on 20 fixed deals of each shift, on generated ones, and on lopsided ones.
+- The screens and the keys, including the tallies, the order of the entries and the advice in the final list. That list is compared word by word at 80 by 24, for careless night shifts and for the worst mix of faults that a shift could have, which fills the screen exactly.
