@@ -48,3 +48,36 @@ test "a car at rest has no forecast" {
   while not yard.is_over() { yard.advance() }
   expect arrivals(yard) == [none]
 }
+
+// Nine cars are more than a track holds, so the last of them stands on its switch.
+test "the forecast allows for an overflowing track that keeps a car from its own" {
+  waybills = List.filled(9, Waybill { train: :a, weight: :heavy })
+  var yard = Yard.new(waybills + [Waybill { train: :b, weight: :light }], 400)
+  while yard.humped < 9 { yard.advance() }
+  yard.hump_and_tap(2)
+  expect not yard.throw(:upper) and outcome(yard, 10) is :hard(_)
+  expect arrivals(yard)[yard.cuts.size - 1] == outcome(yard, 10)
+}
+
+test "the forecast allows for catching up with another train's car that's held in a brake" {
+  waybills = [Waybill { train: :b, weight: :light }, Waybill { train: :a, weight: :light }]
+  var yard = Yard.new(waybills, 140)
+  while yard.humped < 2 or yard.cuts[1].nose < 25 * layout.cell {
+    yard.squeeze(:upper)
+    if yard.humped == 2 and 15 <= yard.cuts[1].nose / layout.cell < 16 { yard.squeeze(:first) }
+    yard.advance()
+  }
+
+  expect outcome(yard, 2) is :hard(_)
+  expect arrivals(yard)[1] == outcome(yard, 2)
+}
+
+test "a car that will only join a stranded one, short of its train, is tagged as short" {
+  var yard = Yard.new(List.filled(2, Waybill { train: :a, weight: :light }), 800)
+  yard.hump_and_tap(5)
+  yard.hump_and_tap(4)
+  forecast = arrivals(yard)[1]
+  while not yard.is_over() { yard.advance() }
+  expect yard.cuts.size == 1 and not yard.cuts[0].is_home() and yard.crates_broken() == 0
+  expect forecast == :short
+}
