@@ -1,4 +1,7 @@
+import random
 import ./cut { Weight }
+import ./layout { Junction, Side }
+import ./shift { Shift }
 import ./yard { Waybill }
 
 type Taps = Int where 0 <= it <= 12
@@ -13,10 +16,36 @@ fn Yard.hump_and_tap(edit self, taps: Taps) {
   }
 }
 
-fn outcome(take yard: Yard, number: Int) -> Arrival {
-  while not yard.is_over() { yard.advance() }
-  contact = yard.contacts.first_where(each => each.car.number == number) else return :short
-  if contact.crates() == 0 { :gentle(contact.closing_speed) } else { :hard(contact.closing_speed) }
+// Does what a player would to send each car to its own train.
+fn Yard.steer(edit self) {
+  for junction in Junction.all {
+    next = @cuts.first_where(cut => cut.line == junction.approach) else continue
+    wanted = Side.all.first_where(side => leads_to(junction.exit(side), next.cars[0].train.line))
+    if wanted is some(side) and side != @switches.side(junction) { _ = @throw(junction) }
+  }
+}
+
+fn Yard.cut_with(self, number: Int) -> Cut {
+  @cuts.first_where(cut => cut.cars.any(car => car.number == number)) else panic("it isn't there")
+}
+
+// Plays on without the brakes until this car stops, and says how it fared. That's none if another
+// car runs into it first, which its tag doesn't try to foresee.
+fn outcome(take yard: Yard, number: Int) -> Arrival? {
+  var hardest: Speed = 0, crates = 0
+  while not yard.cut_with(number).is_at_rest() {
+    (before, known) = (yard.cut_with(number), yard.contacts.size)
+    yard.steer()
+    yard.advance()
+    if yard.cut_with(number).cars.last() != before.cars.last() { return none }
+    for contact in yard.contacts[known..].filter(each => before.cars.has(each.car)) {
+      hardest = max(hardest, contact.closing_speed)
+      crates += contact.crates()
+    }
+  }
+
+  if crates > 0 { return :hard(hardest) }
+  if yard.cut_with(number).is_home() { :gentle(hardest) } else { :short }
 }
 
 test "a car with the yard to itself arrives exactly as forecast, even in the middle of a squeeze" {
@@ -80,4 +109,56 @@ test "a car that will only join a stranded one, short of its train, is tagged as
   while not yard.is_over() { yard.advance() }
   expect yard.cuts.size == 1 and not yard.cuts[0].is_home() and yard.crates_broken() == 0
   expect forecast == :short
+}
+
+// How many ticks in a hundred have a key of each kind.
+type Rate = Int where 0 <= it <= 40
+
+// Presses keys at random while there are cars to come, and every so often checks that each tag
+// would come true. Returns what those tags said.
+fn check_tags(
+  shift: Shift,
+  seed: u64,
+  throws: Rate,
+  squeezes: Rate,
+  period: Size,
+) -> List<Arrival> {
+  var yard = shift.deal(seed), rng = random.new(seed), checked = List<Arrival>()
+  for _ in 0..(shift.car_count() + 1) * shift.headway {
+    junction = Junction.all[rng.below(3)]
+    if rng.below(100) < squeezes { yard.squeeze(junction) }
+    if rng.below(100) < throws { _ = yard.throw(junction) }
+    yard.advance()
+    if rng.below(period) != 0 { continue }
+
+    for at, tag in arrivals(yard) {
+      expect (tag is none) == yard.cuts[at].is_at_rest()
+      forecast = tag else continue
+      really = outcome(yard, yard.cuts[at].cars[0].number) else continue
+      expect forecast == really
+      checked.push(forecast)
+    }
+  }
+
+  checked
+}
+
+test "tags of every kind come true on careless shifts" {
+  shift = each(Shift.all)
+  var checked = List<Arrival>()
+  for (throws, squeezes) in [(0, 5), (2, 0), (2, 10), (5, 20), (20, 40)] {
+    checked.append(check_tags(shift, 1, throws, squeezes, period: 50))
+  }
+
+  expect checked.has(:short) and checked.any(tag => tag is :gentle(_))
+  expect checked.any(tag => tag is :hard(_))
+}
+
+test "every tag comes true, whatever was pressed before" (
+  shift: Shift,
+  seed: u64,
+  throws: Rate,
+  squeezes: Rate,
+) {
+  _ = check_tags(shift, seed, throws, squeezes, period: 400)
 }
