@@ -21,7 +21,8 @@
 - A stranded car stays where it is until another pushes it. If that takes it to its train, it's no longer stranded.
 - A car is misrouted as soon as it can no longer reach its train, and isn't also counted as stranded.
 - The hump waits while a car is in its way. The shift ends when every car is at rest, and either none is left or they've backed up to the hump. A car that's held in a brake isn't at rest.
-- A car's tag supposes that it goes to its own train if it still can, and that the cars ahead have stopped by then. It doesn't foresee catching up with a car that's still rolling.
+- A car's tag supposes that no brake is squeezed again, that each switch is thrown for the next car as soon as it's free, and that nothing runs into the car from behind. It follows the car until it stops, along with any cars that it joins.
+- A tag is red if anything would break on the way, and then shows how fast the car itself would be going. Otherwise it's `short` unless the car would end up coupled to an engine, and a green one shows the greatest difference in speed.
 - Speeds are shown rounded up, so 4.0 is always safe.
 - The clock stops during a pause, and while the terminal is smaller than 80 by 24.
 - Going back to the title moves on to the next seed. Nothing is saved between runs.

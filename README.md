@@ -29,7 +29,7 @@ It needs a terminal of at least 80 by 24.
 | Space | Pause or resume |
 | r, t, q | In a pause or after a shift: retry with the same cars, go to the title, or quit |
 
-The tag above a car says how it will arrive if you brake it no more: `7.4!` is too fast, `3.1✓` is right, and `short` won't get there. Heavy cars (`≡`) roll farther and take more braking than medium (`=`) or light (`-`) ones, and every car needs more as its track fills. Brake late when you can, since a slow car lets the next one catch up before you can flip the switch between them.
+The tag above a car says how it will arrive if you brake it no more: `7.4!` is too fast, `3.1✓` is right, and `short` won't get there. It allows for the cars ahead, but not for one that may run into it from behind. Heavy cars (`≡`) roll farther and take more braking than medium (`=`) or light (`-`) ones, and every car needs more as its track fills. Brake late when you can, since a slow car lets the next one catch up before you can flip the switch between them.
 
 The shift ends with a list of the trains completed, the cars misrouted or stranded, and the crates broken. A train is complete when all of its cars are coupled to its engine, with no stray among them.
 
@@ -68,6 +68,7 @@ These hold for any cars, and for any order of throws, squeezes and ticks. The cl
 
 ## What's only tested
 - The measurements, how cars roll and brake, and that a shift ends within minutes of the last key. An independent inspector follows shifts that are played at random. It works out each car's speed and each contact for itself, and checks the rules after every tick, and the list at the end.
-- The deal, the pace of the hump, the tags that forecast an arrival, and the radio.
+- The tags that forecast an arrival. They come from rolling a copy of the yard, and are compared with what really happens on shifts that are played at random.
+- The deal, the pace of the hump, and the radio.
 - That a shift can be won. A simulated player who presses four keys a second finishes without a fault on 20 fixed deals of each shift, on generated ones, and on lopsided ones.
 - The screens and the keys, including the tallies, the order of the entries and the advice in the final list. That list is compared word by word at 80 by 24, for careless night shifts and for the worst mix of faults that a shift could have, which fills the screen exactly.

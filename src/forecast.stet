@@ -1,46 +1,47 @@
 // How each car will arrive if it isn't braked any more, which is what the player steers by.
 import ./contact { walking_pace }
-import ./cut { Brakes, Cut, Speed }
-import ./layout { Line, leads_to, track_end }
+import ./cut { Speed }
+import ./layout { Junction, leads_to }
 import ./yard { Yard }
 
+// `gentle` has the greatest difference in speed at any contact that's to come. `hard` has the most
+// that the car itself will be doing at one, which tells the player how much there is to brake off.
+// The two only differ when it runs into a car that's still rolling.
 pub type Arrival = short | gentle(Speed) | hard(Speed)
 
 // There's one for each of the yard's cuts, which is none if it's at rest.
-//
-// This supposes that each cut goes to its first car's train if it still can, and that the cuts
-// ahead of it have stopped by the time it gets there.
 pub fn arrivals(yard: Yard) -> List<Arrival?> {
-  var clear_until = Map<Line, Int>(), all = List<Arrival?>()
-  for cut in yard.cuts {
-    line = likely_track(yard, cut)
-    edit clear = clear_until.get_or_insert(line, track_end)
-    last = coast(cut, line, yard.brakes, clear)
-    all.push(if cut.is_at_rest() { none } else { arrival(last, clear) })
-    clear = last.tail()
+  List.filled_by(yard.cuts.size, at => if yard.cuts[at].is_at_rest() {
+    none
+  } else {
+    some(arrival(copy yard, at))
+  })
+}
+
+// Rolls a copy of the yard until this cut stops, along with any that it joins on the way. The cuts
+// behind it are left out, since the player has yet to brake those.
+fn arrival(take yard: Yard, start: Size) -> Arrival {
+  var at = start, hardest: Speed = 0, fastest: Speed = 0
+  while not yard.cuts[at].is_at_rest() {
+    (leader, known) = (yard.cuts[at].cars[0], yard.contacts.size)
+    speed = yard.cuts[at].next_speed(yard.brakes)
+    set_switches(edit yard)
+    at = yard.rehearse(at)
+    contact = yard.contacts[known..].first_where(each => each.car == leader) else continue
+    hardest = max(hardest, contact.closing_speed)
+    fastest = max(fastest, speed)
   }
 
-  all
+  if hardest > walking_pace { return :hard(fastest) }
+  if yard.cuts[at].is_home() { :gentle(hardest) } else { :short }
 }
 
-fn likely_track(yard: Yard, cut: Cut) -> Line {
-  own = cut.cars[0].train.line
-  if leads_to(cut.line, own) { own } else { yard.switches.follow(cut.line, track_end) }
-}
-
-// Rolls a cut by itself along `line`, until it stops or reaches `clear`.
-fn coast(start: Cut, line: Line, brakes_at_start: Brakes, clear: Int) -> Cut {
-  var cut = Cut { ..start, line }, brakes = copy brakes_at_start
-  while cut.nose < clear and not cut.is_at_rest() {
-    cut.speed = cut.next_speed(brakes)
-    cut.nose = min(cut.nose + cut.speed, clear)
-    brakes.advance()
+// The player is supposed to throw each switch for the next car, as soon as it's free.
+fn set_switches(edit yard: Yard) {
+  for junction in Junction.all {
+    next = yard.cuts.first_where(cut => cut.line == junction.approach) else continue
+    own = next.cars[0].train.line
+    is_set = leads_to(junction.exit(yard.switches.side(junction)), own)
+    if leads_to(junction.approach, own) and not is_set { _ = yard.throw(junction) }
   }
-
-  cut
-}
-
-fn arrival(last: Cut, clear: Int) -> Arrival {
-  if last.nose < clear { return :short }
-  if last.speed <= walking_pace { :gentle(last.speed) } else { :hard(last.speed) }
 }

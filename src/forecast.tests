@@ -1,5 +1,5 @@
 import random
-import ./cut { Weight }
+import ./cut { Cut, Weight }
 import ./layout { Junction, Side }
 import ./shift { Shift }
 import ./yard { Waybill }
@@ -32,19 +32,21 @@ fn Yard.cut_with(self, number: Int) -> Cut {
 // Plays on without the brakes until this car stops, and says how it fared. That's none if another
 // car runs into it first, which its tag doesn't try to foresee.
 fn outcome(take yard: Yard, number: Int) -> Arrival? {
-  var hardest: Speed = 0, crates = 0
+  var hardest: Speed = 0, fastest: Speed = 0, crates = 0
   while not yard.cut_with(number).is_at_rest() {
     (before, known) = (yard.cut_with(number), yard.contacts.size)
+    speed = before.next_speed(yard.brakes)
     yard.steer()
     yard.advance()
     if yard.cut_with(number).cars.last() != before.cars.last() { return none }
     for contact in yard.contacts[known..].filter(each => before.cars.has(each.car)) {
       hardest = max(hardest, contact.closing_speed)
+      fastest = max(fastest, speed)
       crates += contact.crates()
     }
   }
 
-  if crates > 0 { return :hard(hardest) }
+  if crates > 0 { return :hard(fastest) }
   if yard.cut_with(number).is_home() { :gentle(hardest) } else { :short }
 }
 

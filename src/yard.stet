@@ -268,6 +268,21 @@ pub fn Yard.advance(edit self) {
   @brakes.advance()
 }
 
+// A tick for the forecast to try on a copy of the yard. The hump waits, and the cuts after `last`
+// stand still. Returns the index of the cut that `last` is in afterward.
+pub fn Yard.rehearse(edit self, last: Size) -> Size {
+  require last < @cuts.size
+
+  var at = 0, own = last
+  while at < own {
+    if @roll(at) is none { at += 1 } else { own -= 1 }
+  }
+
+  joined = @roll(own)
+  @brakes.advance()
+  joined else own
+}
+
 // Moves a cut as far as its speed takes it, or until it touches something. If that's another cut,
 // it joins that one, whose index is returned.
 fn Yard.roll(edit self, at: Size) -> Size? {
