@@ -74,3 +74,15 @@ test "a train with a stray among its cars is marked" {
   yard.roll_to(72)
   expect text_at(yard, 72, 3, 7) == "✗ mixed"
 }
+
+test "crates that break beside a brake don't hide its key" {
+  var yard = Yard.new(List.filled(2, Waybill { train: :a, weight: :light }), 140)
+  while yard.contacts.is_empty() {
+    yard.squeeze(:upper)
+    yard.advance()
+  }
+
+  while not yard.is_over() { yard.advance() }
+  expect text_at(yard, 28, 5, 7) == "u brake"
+  expect draw(yard).text().contains("*{yard.contacts[0].crates()}")
+}
