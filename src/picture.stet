@@ -1,5 +1,6 @@
 // Draws the yard from above, with the hump in profile.
 import extra/tui { Frame, Run, Style }
+import ./contact { Contact }
 import ./cut { Car, Cut }
 import ./forecast { Arrival }
 import ./layout { Junction, Line, Side, Track, car_length, cell, leads_to, track_end }
@@ -31,7 +32,7 @@ pub fn draw(yard: Yard) -> Frame {
   }
 
   for track in Track.all { draw_engine(edit frame, report.train_on(yard, track)) }
-  draw_broken_crates(edit frame, yard)
+  draw_broken_crates(edit frame, yard.contacts)
   draw_waiting(edit frame, yard)
 
   // The cars go on last, so that no tag can hide one.
@@ -127,8 +128,8 @@ fn draw_engine(edit frame: Frame, train: report.Train) {
 }
 
 // They stay beside the track where they fell.
-fn draw_broken_crates(edit frame: Frame, yard: Yard) {
-  for contact in yard.contacts.filter(each => each.crates() > 0) {
+fn draw_broken_crates(edit frame: Frame, contacts: [Contact]) {
+  for contact in contacts.filter(each => each.crates() > 0) {
     column = contact.position / cell - 2
     frame.put(column, row_at(contact.line, column) + 1, "*{contact.crates()}", look.bad)
   }

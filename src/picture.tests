@@ -86,3 +86,37 @@ test "crates that break beside a brake don't hide its key" {
   expect text_at(yard, 28, 5, 7) == "u brake"
   expect draw(yard).text().contains("*{yard.contacts[0].crates()}")
 }
+
+fn cells_of(frame: Frame) -> List<List<Char>> {
+  frame.text().lines().map(row => row.pad_end(columns).char_list())
+}
+
+// A crash can't be staged at every spot, so the mark is drawn on the picture of an empty yard.
+test "a crash anywhere is marked close by, and covers nothing" {
+  var yard = Yard.new([], 100)
+  if each(false, true) {
+    for junction in Junction.all { expect yard.throw(junction) }
+  }
+
+  line = each(Track.all).line
+  bare = cells_of(draw(yard))
+  for column in 10..=72 {
+    car = Car { number: 1, train: :a, weight: :light }
+    var frame = draw(yard)
+    draw_broken_crates(edit frame, [
+      Contact { car, closing_speed: 7000, line, position: column * cell },
+    ])
+
+    var added = ""
+    for row, chars in cells_of(frame) {
+      for at, char in chars {
+        if char == bare[row][at] { continue }
+        expect bare[row][at] == ' '
+        expect column - 4 <= at < column and (row - row_at(line, at)).abs() <= 3
+        added.push_char(char)
+      }
+    }
+
+    expect added == "*3"
+  }
+}
