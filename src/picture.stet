@@ -127,11 +127,16 @@ fn draw_engine(edit frame: Frame, train: report.Train) {
   }
 }
 
-// They stay beside the track where they fell.
+// They stay beside the track where they fell, in the first space below it that's free of rails and
+// labels.
 fn draw_broken_crates(edit frame: Frame, contacts: [Contact]) {
+  drawn = frame.text().lines().map(row => row.pad_end(columns).char_list())
   for contact in contacts.filter(each => each.crates() > 0) {
-    column = contact.position / cell - 2
-    frame.put(column, row_at(contact.line, column) + 1, "*{contact.crates()}", look.bad)
+    mark = "*{contact.crates()}"
+    column = contact.position / cell - mark.size
+    var row = row_at(contact.line, column) + 1
+    while drawn[row][column..column + mark.size].any(char => char != ' ') { row += 1 }
+    frame.put(column, row, mark, look.bad)
   }
 }
 
