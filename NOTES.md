@@ -20,6 +20,7 @@
 - Broken crates are charged to the car that came from behind. A car never runs out of crates.
 - A stranded car stays where it is until another pushes it. If that takes it to its train, it's no longer stranded.
 - A car is misrouted as soon as it can no longer reach its train, and isn't also counted as stranded.
+- A stray is listed with the track that the front of its coupled cars is on, even if they reach back past the switches.
 - The hump waits while a car is in its way. The shift ends when every car is at rest, and either none is left or they've backed up to the hump. A car that's held in a brake isn't at rest.
 - A car's tag supposes that no brake is squeezed again, that each switch is thrown for the next car as soon as it's free, and that nothing runs into the car from behind. It follows the car until it stops, along with any cars that it joins.
 - A tag is red if anything would break on the way, and then shows how fast the car itself would be going. Otherwise it's `short` unless the car would end up coupled to an engine, and a green one shows the greatest difference in speed.

@@ -35,7 +35,11 @@ pub data Cut { cars: List<Car>, line: Line, nose: Int, speed: Speed } where cars
 // How many more ticks each junction's brake will grip for.
 pub type Brakes { ticks_left: [Size; 3] = [0; 3] }
 
-pub fn Brakes.new() -> Brakes { Brakes {} }
+pub fn Brakes.new() -> Brakes {
+  claim every junction: Junction { grip_left(result, junction) == 0 }
+
+  Brakes {}
+}
 
 pub spec fn grip_left(brakes: Brakes, junction: Junction) -> Int {
   brakes.ticks_left[Int(junction)]
@@ -198,6 +202,24 @@ pub fn Cut.is_at_rest(self) -> Bool {
 
 pub spec fn stays_put(cut: Cut, brakes: Brakes) -> Bool {
   cut.speed == 0 and free_speed(cut, brakes) == 0
+}
+
+// The slope keeps a cut rolling until its first car has reached the level.
+pub proof fn rests_only_on_the_level(cut: Cut) {
+  claim if stays_put(cut, Brakes.new()) { cut.nose > layout.level_from }
+
+  if cut.nose > layout.level_from { return }
+  slope_beats_drag(cut, cut.cars.size)
+  prove free_speed(cut, Brakes.new()) > 0 by { unfold free_speed(cut, Brakes.new()) }
+}
+
+proof fn slope_beats_drag(cut: Cut, count: Int) {
+  require cut.nose <= layout.level_from and 0 <= count <= cut.cars.size
+  claim range_list(0, count).sum(
+    place => force_on(cut.cars[place], cut.line, cut.nose - place * car_length, Brakes.new())
+  ) >= cut.cars[..count].sum(car => car.weight.tons)
+
+  if count > 0 { slope_beats_drag(cut, count - 1) }
 }
 
 // The speed of two rows of cars once they're coupled: their whole momentum over their whole weight.

@@ -2,7 +2,7 @@
 part report_lemmas
 
 import ./contact { Contact, crates_for }
-import ./cut { Brakes, Car, Cut, mph, stays_put }
+import ./cut { Brakes, Car, Cut, mph, rests_only_on_the_level, stays_put }
 import ./layout { Line, Track, leads_to, track_end, turns_to }
 import ./yard { Yard, has_ended, numbers_are_unique }
 
@@ -144,6 +144,17 @@ pub fn Report.new(yard: Yard) -> Report {
           == 1
     } by {
       has_one_fate(yard, car)
+    }
+  }
+
+  // At the end, each stray is listed with one of the four tracks.
+  claim if has_ended(yard) {
+    every stray in result.misrouted { stray.line is :a | :b | :c | :d }
+  } by {
+    prove every cut in yard.cuts {
+      not stays_put(cut, Brakes.new()) or cut.nose > layout.level_from
+    } by {
+      rests_only_on_the_level(cut)
     }
   }
 

@@ -49,9 +49,8 @@ fn crash_entry(crash: Contact) -> Text {
   "#{crash.car.number}: {crash.crates()} at {look.speed(crash.closing_speed)} mph"
 }
 
-// A car can also end up short of every track, behind one that has overflowed.
 fn place(line: Line) -> Str {
-  Track.all.first_where(track => track.line == line)?.letter else "jam"
+  Track.all.first_where(track => track.line == line)?.letter else panic("cuts only rest on a track")
 }
 
 // The entries are set in columns, as many to a row as will fit.

@@ -83,13 +83,7 @@ fn words_for(list: Report) -> Text {
 
   words.add(" Cars misrouted: {list.misrouted.size}")
   for stray in list.misrouted {
-    ended_on = if stray.line is :lead | :upper | :lower {
-      "jam"
-    } else {
-      stray.line.name.upper_ascii()
-    }
-
-    words.add(" #{stray.car.number} {stray.car.train.letter}→{ended_on}")
+    words.add(" #{stray.car.number} {stray.car.train.letter}→{stray.line.name.upper_ascii()}")
   }
 
   words.add(" Cars stranded: {list.stranded.size}")
@@ -160,8 +154,8 @@ fn top_speed() -> Speed {
   top
 }
 
-// With 13 strays and 11 stranded cars there's no row to spare. So this fails if a shift gets more
-// cars, or if a car can reach 10 mph, which takes another column.
+// The worst mix leaves one row to spare. So this fails if a shift gets many more cars, or if a car
+// can reach 10 mph, which takes another column.
 test "there's room for every car to crash at top speed, and to be misrouted or stranded too" {
   closing_speed = top_speed()
   most = Shift.all.map(shift => shift.car_count()).max() else panic("there are no shifts")
@@ -171,7 +165,7 @@ test "there's room for every car to crash at top speed, and to be misrouted or s
   for strays in 0..=most {
     list = Report {
       trains: Track.all.map(track => Train { track, coupled: cars[..16], booked: 6 }),
-      misrouted: cars[most - strays..].map(car => Stray { car, line: :upper }),
+      misrouted: cars[most - strays..].map(car => Stray { car, line: :d }),
       stranded: cars[..most - strays],
       crashes,
       crates_broken: crashes.sum(crash => crash.crates()),
