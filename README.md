@@ -56,7 +56,7 @@ These hold for any cars, and for any order of throws, squeezes and ticks. The cl
 - A car is listed as misrouted exactly when it can't reach its train any more, and as stranded exactly when it could, but has come to rest short of it. At the end, each car that came over the hump is in its own train, misrouted or stranded, and only one of those. The rest are counted as waiting.
 - Cars can't come to rest before the one at their front is on the level, so at the end each stray is listed with one of the four tracks.
 - A train is listed with the cars that are coupled to its engine, in their order. It's complete exactly when all of its own are there, with no stray among them.
-- A shift is only called faultless if every car is in its own train and nothing broke.
+- The count of trains completed is right. A shift is only called faultless if every car is in its own train and nothing broke, and it always is if every train is complete and nothing broke.
 
 **The end of a shift**
 - Once the brakes are left alone, the shift ends, whatever is done with the switches. A player who keeps a car held in the brakes can put that off.
@@ -72,4 +72,4 @@ These hold for any cars, and for any order of throws, squeezes and ticks. The cl
 - The tags that forecast an arrival. They come from rolling a copy of the yard, and are compared with what really happens on shifts that are played at random.
 - The deal, the pace of the hump, and the radio.
 - That a shift can be won. A simulated player who presses four keys a second finishes without a fault on 20 fixed deals of each shift, on generated ones, and on lopsided ones.
-- The screens and the keys, including the tallies, the order of the entries and the advice in the final list. That list is compared word by word at 80 by 24, for careless night shifts and for the worst mix of faults that a shift could have, which leaves one row to spare.
+- The screens and the keys, including each train's tally, the order of the entries and the advice in the final list. That list is compared word by word at 80 by 24, for careless night shifts and for the worst mix of faults that a shift could have, which leaves one row to spare.

@@ -164,6 +164,15 @@ pub fn Report.new(yard: Yard) -> Report {
       and every contact in yard.contacts { contact.closing_speed <= 4 * mph }
   }
 
+  // And it always is if every train is complete, and every contact was at a walking pace.
+  claim if (every track: Track { result.trains[Int(track)].is_complete() })
+      and every contact in yard.contacts { contact.closing_speed <= 4 * mph } {
+    result.is_faultless()
+  }
+
+  // The tally counts each complete train once.
+  claim result.trains_completed() == Track.all.count(track => train_on(yard, track).is_complete())
+
   var misrouted = List<Stray>(), stranded = List<Car>()
   for at, cut in yard.cuts {
     invariant every car: Car {
