@@ -59,21 +59,30 @@ pub fn Brakes.advance(edit self) {
   }
 }
 
-pub fn Cut.length(self) -> Int { @cars.size * car_length }
+pub inline fn Cut.length(self) -> Int { @cars.size * car_length }
 
 // Where the last car ends, for the claims.
 pub spec fn tail_of(cut: Cut) -> Int { cut.nose - cut.cars.size * car_length }
 
-pub fn Cut.tail(self) -> Int {
+pub inline fn Cut.tail(self) -> Int {
   claim result == tail_of(self)
 
   @nose - @length()
 }
 
 // The position of one car's nose. The first car's place is 0.
-pub fn Cut.nose_of(self, place: Size) -> Int { @nose - place * car_length }
+pub inline fn Cut.nose_of(self, place: Size) -> Int { @nose - place * car_length }
 
-pub fn Cut.tons(self) -> Int { @cars.sum(car => car.weight.tons) }
+pub fn Cut.tons(self) -> Int {
+  claim 40 * @cars.size <= result <= 70 * @cars.size
+
+  @cars.sum(car => car.weight.tons)
+}
+
+// Enough for the arithmetic of a tick not to overflow. Every cut in a yard is well within this.
+pub spec fn is_in_bounds(cut: Cut) -> Bool {
+  0 <= tail_of(cut) and cut.nose <= layout.track_end and cut.speed <= 2 * layout.track_end
+}
 
 // Whether the cut is coupled to the engine at the end of its track.
 pub fn Cut.is_home(self) -> Bool { @nose == layout.track_end }
@@ -164,8 +173,9 @@ pub spec fn free_speed(cut: Cut, brakes: Brakes) -> Int {
 }
 
 // The cut's speed after one more tick, if it doesn't touch anything.
-pub fn Cut.next_speed(self, brakes: Brakes) -> Speed {
+pub inline fn Cut.next_speed(self, brakes: Brakes) -> Speed {
   claim result == free_speed(self, brakes)
+  claim result <= @speed + hump_gain
 
   if @is_home() { return 0 }
 
@@ -173,6 +183,9 @@ pub fn Cut.next_speed(self, brakes: Brakes) -> Speed {
   for place, car in @cars {
     invariant force == range_list(0, place)
       .sum(done => force_on(@cars[done], @line, @nose - done * car_length, brakes))
+
+    invariant -25_000 * place <= force <= hump_gain * @cars[..place].sum(done => done.weight.tons)
+    invariant force <= 25_000 * place
 
     nose = @nose_of(place)
     spec force_ahead = force
@@ -232,6 +245,7 @@ pub spec fn shared_speed(front: [Car], front_speed: Int, back: [Car], back_speed
 
 // Couples `behind` to this cut's tail. They share their momentum, unless an engine holds them.
 pub fn Cut.attach(edit self, behind: Cut) {
+  proved require is_in_bounds(self) and is_in_bounds(behind)
   claim @cars == old @cars + behind.cars and @line == old @line and @nose == old @nose
   claim @speed
     == if @nose == layout.track_end {
@@ -240,6 +254,9 @@ pub fn Cut.attach(edit self, behind: Cut) {
       shared_speed(old @cars, old @speed, behind.cars, behind.speed)
     }
 
+  claim @speed <= max(old @speed, behind.speed)
+
+  prove @tons() <= 2000 and behind.tons() <= 2000
   momentum = @tons() * @speed + behind.tons() * behind.speed
   @speed = if @is_home() { 0 } else { momentum / (@tons() + behind.tons()) }
   @cars.extend(behind.cars)

@@ -42,6 +42,9 @@ pub type Yard {
   // An engine holds its cars still.
   claim every cut in @cuts { cut.nose < track_end or cut.speed == 0 }
 
+  // A cut is no faster than the distance that it has come, which keeps its speed from overflowing.
+  claim every cut in @cuts { cut.speed <= cut.nose }
+
   // Coupled cars stand in the order that they came over the hump.
   claim every cut in @cuts { is_in_order(cut.cars, @humped) }
   claim @humped <= @cars.size and every at in 0..@cars.size { @cars[at].number == at + 1 }
@@ -137,6 +140,7 @@ pub fn Yard.is_locked(self, junction: Junction) -> Bool {
 
 // Returns false, and does nothing, if a car is on the switch.
 pub fn Yard.throw(edit self, junction: Junction) -> Bool {
+  claim never panics
   claim result == every cut in old @cuts { not has_car_on(cut, junction) }
   claim every other: Junction {
     (@switches.side(other) != (old @switches).side(other)) == (result and other == junction)
@@ -150,6 +154,7 @@ pub fn Yard.throw(edit self, junction: Junction) -> Bool {
 }
 
 pub fn Yard.squeeze(edit self, junction: Junction) {
+  claim never panics
   claim identical(self, Yard { ..old self, brakes: @brakes })
 
   // That brake grips for five ticks from now, however long it had left.
@@ -163,6 +168,7 @@ pub fn Yard.squeeze(edit self, junction: Junction) {
 // Moves everything on by one tick. Earlier cuts go first, so each rolls up to where the one ahead
 // of it is now.
 pub fn Yard.advance(edit self) {
+  claim never panics
   claim @switches == old @switches and @cars == old @cars
   claim every junction: Junction {
     grip_left(@brakes, junction) == max(grip_left(old @brakes, junction) - 1, 0)
@@ -371,7 +377,7 @@ fn Yard.clear_until(self, at: Size) -> Int {
   clear
 }
 
-fn cut_touched_by(cuts: [Cut], at: Size) -> Size? {
+inline fn cut_touched_by(cuts: [Cut], at: Size) -> Size? {
   behind = cuts[at]
   cuts[..at].find_where(ahead => leads_to(behind.line, ahead.line) and ahead.tail() == behind.nose)
 }
