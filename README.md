@@ -45,7 +45,7 @@ These hold for any cars, and for any order of throws, squeezes and ticks. The cl
 - Every car that has come over the hump is in the yard exactly once.
 - No car ever goes backward, overlaps or passes another on the same rails, or passes the engine. It goes as far as its speed takes it, unless it meets something.
 - Cars that touch are coupled, and never part. They stand in the order that they came over the hump, and share their momentum unless an engine holds them.
-- No tick, throw or squeeze can overflow, or panic in any other way.
+- The yard's own tick, throw and squeeze can't overflow, or panic in any other way.
 
 **Damage**
 - A car has exactly one contact if it's coupled to a car ahead or to an engine, and otherwise none. A contact is never changed or forgotten.
@@ -66,11 +66,11 @@ These hold for any cars, and for any order of throws, squeezes and ticks. The cl
 ## Where the proofs stop
 - The proof that a shift ends gives no useful limit on how long that takes.
 - The claims share the yard's measurements with the code: where the switches, brakes and slopes are, and how long and heavy a car is. The law for a car's speed is only proved equal to a second statement of itself.
-- Outside a tick, a throw and a squeeze, the claims are about calls that return. Overflow and indexes that aren't proved are checked as the program runs.
+- The score, the radio, the tags and the screens aren't proved free of panics. Their overflow and indexes are checked as the program runs.
 
 ## What's only tested
 - The measurements, how cars roll and brake, and that a shift ends within minutes of the last key. An independent inspector follows shifts that are played at random. It works out each car's speed and each contact for itself, and checks the rules after every tick, and the list at the end.
-- The tags that forecast an arrival. They come from rolling a copy of the yard, and are compared with what really happens on shifts that are played at random.
+- The tags that forecast an arrival. They come from rolling a copy of the yard, which is only proved to stop, and are compared with what really happens on shifts that are played at random.
 - The deal, the pace of the hump, and the radio.
 - That a shift can be won. A simulated player who presses four keys a second finishes without a fault on 20 fixed deals of each shift, on generated ones, and on lopsided ones.
 - The screens and the keys, including each train's tally, the order of the entries and the advice in the final list. That list is compared word by word at 80 by 24, for careless night shifts and for the worst mix of faults that a shift could have, which leaves one row to spare.

@@ -2,7 +2,7 @@
 import ./contact { walking_pace }
 import ./cut { Speed }
 import ./layout { Junction, leads_to }
-import ./yard { Yard }
+import ./yard { Yard, work_left }
 
 // `gentle` has the greatest difference in speed at any contact that's to come. `hard` has the most
 // that the car itself will be doing at one, which tells the player how much there is to brake off.
@@ -11,6 +11,9 @@ pub type Arrival = short | gentle(Speed) | hard(Speed)
 
 // There's one for each of the yard's cuts, which is none if it's at rest.
 pub fn arrivals(yard: Yard) -> List<Arrival?> {
+  // Every frame waits for this.
+  claim terminates
+
   List.filled_by(yard.cuts.size, at => if yard.cuts[at].is_at_rest() {
     none
   } else {
@@ -21,8 +24,12 @@ pub fn arrivals(yard: Yard) -> List<Arrival?> {
 // Rolls a copy of the yard until this cut stops, along with any that it joins on the way. The cuts
 // behind it are left out, since the player has yet to brake those.
 fn arrival(take yard: Yard, start: Size) -> Arrival {
+  claim terminates
+
   var at = start, hardest: Speed = 0, fastest: Speed = 0
   while not yard.cuts[at].is_at_rest() {
+    decreases work_left(yard)
+
     (leader, known) = (yard.cuts[at].cars[0], yard.contacts.size)
     speed = yard.cuts[at].next_speed(yard.brakes)
     set_switches(edit yard)
@@ -38,6 +45,8 @@ fn arrival(take yard: Yard, start: Size) -> Arrival {
 
 // The player is supposed to throw each switch for the next car, as soon as it's free.
 fn set_switches(edit yard: Yard) {
+  claim yard.cuts == (old yard).cuts and work_left(yard) == work_left(old yard)
+
   for junction in Junction.all {
     next = yard.cuts.first_where(cut => cut.line == junction.approach) else continue
     own = next.cars[0].train.line

@@ -116,7 +116,7 @@ pub spec fn has_ended(yard: Yard) -> Bool {
 
 // A limit on the ticks that the shift has left, if no brake is squeezed again. It's far too high to
 // be an estimate. It doesn't depend on the switches.
-spec fn work_left(yard: Yard) -> Int {
+pub spec fn work_left(yard: Yard) -> Int {
   pushing_left = (yard.cars.size - yard.humped) * 2 * track_end + release_at - yard.pushed_to
   braking_left =
     grip_left(yard.brakes, :first) + grip_left(yard.brakes, :upper) + grip_left(yard.brakes, :lower)
@@ -278,9 +278,15 @@ pub fn Yard.advance(edit self) {
 // stand still. Returns the index of the cut that `last` is in afterward.
 pub fn Yard.rehearse(edit self, last: Size) -> Size {
   require last < @cuts.size
+  claim result < @cuts.size
+  claim terminates
+  claim stays_put(old @cuts[last], Brakes.new()) or 0 <= work_left(self) < work_left(old self)
 
   var at = 0, own = last
   while at < own {
+    invariant own < @cuts.size and @cuts[own] == old @cuts[last]
+    invariant rolling_left(@cuts) <= rolling_left(old @cuts)
+
     if @roll(at) is none { at += 1 } else { own -= 1 }
   }
 
