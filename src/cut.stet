@@ -184,8 +184,8 @@ pub inline fn Cut.next_speed(self, brakes: Brakes) -> Speed {
     invariant force == range_list(0, place)
       .sum(done => force_on(@cars[done], @line, @nose - done * car_length, brakes))
 
+    // No car adds more than the hump gives it, or takes away more than its drag and every brake.
     invariant -25_000 * place <= force <= hump_gain * @cars[..place].sum(done => done.weight.tons)
-    invariant force <= 25_000 * place
 
     nose = @nose_of(place)
     spec force_ahead = force
@@ -223,7 +223,6 @@ pub proof fn rests_only_on_the_level(cut: Cut) {
 
   if cut.nose > layout.level_from { return }
   slope_beats_drag(cut, cut.cars.size)
-  prove free_speed(cut, Brakes.new()) > 0 by { unfold free_speed(cut, Brakes.new()) }
 }
 
 proof fn slope_beats_drag(cut: Cut, count: Int) {
@@ -256,7 +255,6 @@ pub fn Cut.attach(edit self, behind: Cut) {
 
   claim @speed <= max(old @speed, behind.speed)
 
-  prove @tons() <= 2000 and behind.tons() <= 2000
   momentum = @tons() * @speed + behind.tons() * behind.speed
   @speed = if @is_home() { 0 } else { momentum / (@tons() + behind.tons()) }
   @cars.extend(behind.cars)

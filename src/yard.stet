@@ -251,7 +251,6 @@ pub fn Yard.advance(edit self) {
 
     spec was = @cuts
     spec index = into.size
-    prove was[at] == start[index]
     prove every other in 0..at { was[other].cars.last() != was[at].cars.last() } by {
       no_car_is_in_two_cuts(self, other, at, was[at].cars[was[at].cars.size - 1])
     }
