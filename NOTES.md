@@ -3,6 +3,8 @@
 ## Open questions
 - Does a stray car spoil the train that it joins? Here it does, unless it comes after all of that train's own cars. Its own train can't be completed either.
 - Does a completed train leave? Here it stays until the shift ends, so a track only ever gets shorter.
+- Does the order of two contacts within one tick, which is 50 ms, matter? Here the one in front always counts first. So if a car at 4.7 mph touches one at 1.3 just before that touches a standing car, it's charged for 4.1 mph and breaks a crate, where the true order would give 3.4 and none. The alternative is to time each contact within the tick.
+- Should a held key keep a brake on without a break? A terminal doesn't report a release, and most keyboards wait longer than a squeeze lasts before they repeat. So here the brake lets go for a moment after the first squeeze, and for good if another key is pressed. The alternative is a longer squeeze, which would make a tap coarser.
 
 ## Rules that must always hold
 1. A switch never moves while a car is on it.
@@ -11,7 +13,8 @@
 4. Coupled cars keep their exact order of arrival.
 5. No car passes through another, or through the engine at the end of its track.
 6. No car is lost, and the list at the end of the shift tells the truth about each one.
-7. Every shift comes to an end, and a careful player can finish it without a fault.
+7. Every shift comes to an end once the brakes are left alone, and a careful player can finish it without a fault.
+8. A green tag can be trusted: if the switches are thrown in time and nothing hits the car from behind, it's coupled to an engine with nothing broken.
 
 ## Other rules
 - A throw of a locked switch is refused, and isn't kept for later.
@@ -19,11 +22,12 @@
 - A car couples to whatever it touches, anywhere in the yard. Coupled cars share their momentum, never part, and all go the way that the first one went.
 - Broken crates are charged to the car that came from behind. A car never runs out of crates.
 - A stranded car stays where it is until another pushes it. If that takes it to its train, it's no longer stranded.
-- A car is misrouted as soon as it can no longer reach its train, and isn't also counted as stranded.
+- A car is misrouted as soon as it takes a wrong turn, or couples to cars that have, and isn't also counted as stranded.
 - A stray is listed with the track that the front of its coupled cars is on, even if they reach back past the switches.
 - The hump waits while a car is in its way. The shift ends when every car is at rest, and either none is left or they've backed up to the hump. A car that's held in a brake isn't at rest.
 - A car's tag supposes that no brake is squeezed again, that each switch is thrown for the next car as soon as it's free, and that nothing runs into the car from behind. It follows the car until it stops, along with any cars that it joins.
 - A tag is red if anything would break on the way, and then shows how fast the car itself would be going. Otherwise it's `short` unless the car would end up coupled to an engine, and a green one shows the greatest difference in speed.
 - Speeds are shown rounded up, so 4.0 is always safe.
+- Keys are lower case, so they do nothing with Caps Lock on.
 - The clock stops during a pause, and while the terminal is smaller than 80 by 24.
 - Going back to the title moves on to the next seed. Nothing is saved between runs.

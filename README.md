@@ -49,13 +49,13 @@ These hold for any cars, and for any order of throws, squeezes and ticks. The cl
 
 **Damage**
 - A car has exactly one contact if it's coupled to a car ahead or to an engine, and otherwise none. A contact is never changed or forgotten.
-- Each contact is charged to the car from behind, and has the difference in speed as they met, even if several cars pile up in one tick.
+- Each contact is charged to the car from behind, and has the difference in speed as they met. If several cars pile up in one tick, they're taken to meet from the front backward.
 - That difference alone decides how many crates break: none at a walking pace, and never fewer for a harder hit.
 
 **The score and the final list,** up to the point where they're handed to the screen
 - The crates broken are the total of all the contacts. The crashes that are listed are exactly the contacts above a walking pace, and add up to that total.
-- A car is listed as misrouted exactly when it can't reach its train any more, and as stranded exactly when it could, but has come to rest short of it. At the end, each car that came over the hump is in its own train, misrouted or stranded, and only one of those. The rest are counted as waiting.
-- Cars can't come to rest before the one at their front is on the level, so at the end each stray is listed with one of the four tracks.
+- A car is listed as misrouted exactly when it, or a car ahead that it's coupled to, has taken a turn away from its train. Otherwise it's listed as stranded exactly when it has come to rest short of the engine. At the end, each car that came over the hump is in its own train, misrouted or stranded, and only one of those. The rest are counted as waiting.
+- Cars can't come to rest before the one at their front has reached the level, so at the end each stray is listed with one of the four tracks.
 - A train is listed with the cars that are coupled to its engine, in their order. It's complete exactly when all of its own are there, with no stray among them.
 - The count of trains completed is right. A shift is only called faultless if every car is in its own train and nothing broke, and it always is if every train is complete and nothing broke.
 
@@ -65,6 +65,7 @@ These hold for any cars, and for any order of throws, squeezes and ticks. The cl
 
 ## Where the proofs stop
 - The proof that a shift ends gives no useful limit on how long that takes.
+- The claims don't say which of two contacts in one tick really came first, or that the car from behind was the faster one in a pile-up.
 - The claims share the yard's measurements with the code: where the switches, brakes and slopes are, and how long and heavy a car is. The law for a car's speed is only proved equal to a second statement of itself.
 - The score, the radio, the tags and the screens aren't proved free of panics. Their overflow and indexes are checked as the program runs.
 
