@@ -1,11 +1,5 @@
 # Notes
 
-## Open questions
-- Does a stray car spoil the train that it joins? Here it does, unless it comes after all of that train's own cars. Its own train can't be completed either.
-- Does a completed train leave? Here it stays until the shift ends, so a track only ever gets shorter.
-- Does the order of two contacts within one tick, which is 50 ms, matter? Here the one in front always counts first. So if a car at 4.7 mph touches one at 1.3 just before that touches a standing car, it's charged for 4.1 mph and breaks a crate, where the true order would give 3.4 and none. The alternative is to time each contact within the tick.
-- Should a held key keep a brake on without a break? A terminal doesn't report a release, and most keyboards wait longer than a squeeze lasts before they repeat. So here the brake lets go for a moment after the first squeeze, and for good if another key is pressed. The alternative is a longer squeeze, which would make a tap coarser.
-
 ## Rules that must always hold
 1. A switch never moves while a car is on it.
 2. Each car follows the setting that it finds, and never jumps to another track.
@@ -18,11 +12,14 @@
 
 ## Other rules
 - A throw of a locked switch is refused, and isn't kept for later.
-- A squeeze lasts a quarter of a second, and another one starts that time again.
+- A squeeze lasts a quarter of a second, and another one starts that time again. The player is told to tap a brake, and isn't offered holding it, since most keyboards wait longer than that before they repeat.
 - A car couples to whatever it touches, anywhere in the yard. Coupled cars share their momentum, never part, and all go the way that the first one went.
+- Contacts within one tick, which is 50 ms, are settled from the front backward, whichever really came first.
 - Broken crates are charged to the car that came from behind. A car never runs out of crates.
 - A stranded car stays where it is until another pushes it. If that takes it to its train, it's no longer stranded.
 - A car is misrouted as soon as it takes a wrong turn, or couples to cars that have, and isn't also counted as stranded.
+- A stray among a train's own cars spoils that train for as long as it's there. One that comes after all of them doesn't.
+- A completed train stays until the shift ends, so a track only ever gets shorter.
 - A stray is listed with the track that the front of its coupled cars is on, even if they reach back past the switches.
 - The hump waits while a car is in its way. The shift ends when every car is at rest, and either none is left or they've backed up to the hump. A car that's held in a brake isn't at rest.
 - A car's tag supposes that no brake is squeezed again, that each switch is thrown for the next car as soon as it's free, and that nothing runs into the car from behind. It follows the car until it stops, along with any cars that it joins.
