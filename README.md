@@ -25,9 +25,11 @@ It needs a terminal of at least 80 by 24.
 |-|-|
 | 1, 2, 3 | Start the day, evening or night shift. Each has more cars than the last, closer together |
 | s, w, x | Flip the first, upper or lower switch |
-| j, u, m | Squeeze the first, upper or lower brake. Tap, or hold |
+| j, u, m | Squeeze the first, upper or lower brake. Tap, again and again if need be |
 | Space | Pause or resume |
 | r, t, q | In a pause or after a shift: retry with the same cars, go to the title, or quit |
+
+A squeeze lasts a quarter of a second. A key that's held down lets go of the brake for a moment at first, until it starts to repeat, and for good once another key is pressed.
 
 The tag above a car says how it will arrive if you brake it no more: `7.4!` is too fast, `3.1✓` is right, and `short` won't get there. It allows for the cars ahead, but not for one that may run into it from behind. Heavy cars (`≡`) roll farther and take more braking than medium (`=`) or light (`-`) ones, and every car needs more as its track fills. Brake late when you can, since a slow car lets the next one catch up before you can flip the switch between them.
 

@@ -18,7 +18,10 @@ pub fn show() {
     )
     ui.column(() => {
       control(junction => look.switch_key(junction), "flip a switch, unless a car is on it")
-      control(junction => look.brake_key(junction), "squeeze a brake for a moment: tap, or hold")
+      control(
+        junction => look.brake_key(junction),
+        "squeeze a brake for a moment: tap, again and again if need be",
+      )
     })
 
     ui.column(() => {

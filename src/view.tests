@@ -142,6 +142,12 @@ test "the title fits, and each number starts its shift" {
   expect desk.screen().contains("{heading}   Cars 0/")
 }
 
+test "the title says to tap a brake, and doesn't offer holding it" {
+  var desk = Desk.at_title()
+  expect desk.screen().contains("squeeze a brake for a moment: tap, again and again if need be")
+  expect not desk.screen().lower_ascii().contains("hold")
+}
+
 test "a pause stops the clock and the levers, and q alone doesn't end a shift" {
   var desk = Desk.new()
   desk.press(each(" ", "q"))
