@@ -21,6 +21,23 @@ test "q quits, and the terminal is put back" {
   expect Stdout.out.contains("Next over the hump")
 }
 
+test "with Caps Lock on, Q quits at the title, in a pause, at the list and in a small terminal" {
+  run_as_written()
+  (size, keys, shown) = each(
+    ((80, 24), "", "GENTLY DOWN THE HUMP"),
+    ((80, 24), "1Q", "Paused"),
+    ((80, 24), "1", "End of the day shift"),
+    ((60, 20), "", "The yard needs a terminal"),
+  )
+  (Terminal.columns, Terminal.rows) = size
+  Stdin.after(1s, keys)
+  Stdin.after(120s, "Q")
+
+  // If the Q does nothing, this ends the program with another status.
+  Stdin.after(121s, "\x03")
+  expect main() == 0 and Stdout.out.contains(shown)
+}
+
 test "Ctrl-C isn't a success" {
   run_as_written()
   Stdin.after(1s, "\x03")

@@ -199,6 +199,27 @@ test "a whole shift can be won from the keyboard" {
   expect desk.session.has_quit()
 }
 
+test "with Caps Lock on, the keys work the yard, and are still shown as small letters" {
+  var desk = Desk.new()
+  desk.press("SWXJUM")
+  expect desk.yard().switches == Switches { first: :down, upper: :down, lower: :down }
+  for label in ["▼ s switch", "▼ w switch", "▼ x switch", "j BRAKE", "u BRAKE", "m BRAKE"] {
+    expect desk.screen().contains(label)
+  }
+}
+
+test "with Caps Lock on, Q pauses, and then R retries and T goes to the title" {
+  var desk = Desk.new()
+  fresh = desk.yard()
+  desk.wait(1s)
+  desk.press("Q")
+  expect desk.screen().contains("Paused") and not desk.session.has_quit()
+  desk.press("R")
+  expect desk.yard() == fresh and not desk.screen().contains("Paused")
+  desk.press("QT")
+  expect desk.screen().contains("GENTLY DOWN THE HUMP")
+}
+
 test "no keys at any size make the view panic" (choices: List<u8>, columns: u8, rows: u8) {
   var desk = Desk.at_title((columns, rows % 64))
   for choice in choices.first_items(20) {
