@@ -5,7 +5,7 @@ import ./look
 import ./player
 import ./yard { Yard }
 
-type Desk { app: App, session: ui.Session }
+type Desk { app: App, session: ui.Session, has_caps_lock: Bool = false }
 
 fn Desk.at_title(size: (Int, Int) = (80, 24)) -> Desk {
   var desk = Desk { app: App { seed: 1 }, session: ui.Session.new(size) }
@@ -28,7 +28,7 @@ fn Desk.screen(edit self) -> Text {
 }
 
 fn Desk.press(edit self, keys: Str) {
-  @session.send_keys(keys)
+  @session.send_keys(if @has_caps_lock { keys.upper_ascii() } else { keys })
   _ = @screen()
 }
 
@@ -218,6 +218,47 @@ test "with Caps Lock on, Q pauses, and then R retries and T goes to the title" {
   expect desk.yard() == fresh and not desk.screen().contains("Paused")
   desk.press("QT")
   expect desk.screen().contains("GENTLY DOWN THE HUMP")
+}
+
+type Screen = title | shift | pause | list | too_small
+
+fn Desk.showing(screen: Screen) -> Desk {
+  var desk = if screen is :title { Desk.at_title() } else { Desk.new() }
+  match screen {
+    :title => {}
+    :shift => desk.wait(tick)
+    :pause => desk.press(" ")
+    :list => {
+      edit game = desk.app.game else panic("no shift is being played")
+      while not game.yard.is_over() { game.advance() }
+    }
+    :too_small => desk.session.resize((60, 20))
+  }
+
+  _ = desk.screen()
+  desk
+}
+
+test "on every screen, each capital does exactly what its small letter does" {
+  screen = each(Screen.all)
+  start = Desk.showing(screen)
+  for letter in "abcdefghijklmnopqrstuvwxyz".chars {
+    var small = copy start, capital = Desk { ..start, has_caps_lock: true }
+    small.press("{letter}")
+    capital.press("{letter}")
+    expect capital.session.has_quit() == small.session.has_quit()
+    expect capital.app == small.app and capital.screen() == small.screen()
+  }
+}
+
+test "a whole shift in capitals ends with the same list as in small letters" {
+  lists = [false, true].map(has_caps_lock => {
+    var desk = Desk { ..Desk.new(), has_caps_lock }
+    while not desk.yard().is_over() { desk.play_carefully() }
+    desk.screen()
+  })
+
+  expect lists[1] == lists[0]
 }
 
 test "no keys at any size make the view panic" (choices: List<u8>, columns: u8, rows: u8) {
