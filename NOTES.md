@@ -9,6 +9,7 @@
 6. No car is lost, and the list at the end of the shift tells the truth about each one.
 7. Every shift comes to an end once the brakes are left alone, and a careful player can finish it without a fault.
 8. A green tag can be trusted: if the switches are thrown in time and nothing hits the car from behind, it's coupled to an engine with nothing broken.
+9. Caps Lock makes no difference to any key: on every screen, a capital does exactly what its small letter does there.
 
 ## Other rules
 - A throw of a locked switch is refused, and isn't kept for later.
@@ -25,6 +26,6 @@
 - A car's tag supposes that no brake is squeezed again, that each switch is thrown for the next car as soon as it's free, and that nothing runs into the car from behind. It follows the car until it stops, along with any cars that it joins.
 - A tag is red if anything would break on the way, and then shows how fast the car itself would be going. Otherwise it's `short` unless the car would end up coupled to an engine, and a green one shows the greatest difference in speed.
 - Speeds are shown rounded up, so 4.0 is always safe.
-- Keys are lower case, so they do nothing with Caps Lock on.
+- The screens show the keys as small letters.
 - The clock stops during a pause, and while the terminal is smaller than 80 by 24.
 - Going back to the title moves on to the next seed. Nothing is saved between runs.

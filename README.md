@@ -29,7 +29,7 @@ It needs a terminal of at least 80 by 24.
 | Space | Pause or resume |
 | r, t, q | In a pause or after a shift: retry with the same cars, go to the title, or quit |
 
-A squeeze lasts a quarter of a second. A key that's held down lets go of the brake for a moment at first, until it starts to repeat, and for good once another key is pressed.
+Caps Lock makes no difference. A squeeze lasts a quarter of a second. A key that's held down lets go of the brake for a moment at first, until it starts to repeat, and for good once another key is pressed.
 
 The tag above a car says how it will arrive if you brake it no more: `7.4!` is too fast, `3.1✓` is right, and `short` won't get there. It allows for the cars ahead, but not for one that may run into it from behind. Heavy cars (`≡`) roll farther and take more braking than medium (`=`) or light (`-`) ones, and every car needs more as its track fills. Brake late when you can, since a slow car lets the next one catch up before you can flip the switch between them.
 
@@ -76,4 +76,5 @@ These hold for any cars, and for any order of throws, squeezes and ticks. The cl
 - The tags that forecast an arrival. They come from rolling a copy of the yard, which is only proved to stop, and are compared with what really happens on shifts that are played at random.
 - The deal, the pace of the hump, and the radio.
 - That a shift can be won. A simulated player who presses four keys a second finishes without a fault on 20 fixed deals of each shift, on generated ones, and on lopsided ones.
+- That Caps Lock makes no difference. Every capital is compared with its small letter on every screen.
 - The screens and the keys, including each train's tally, the order of the entries and the advice in the final list. That list is compared word by word at 80 by 24, for careless night shifts and for the worst mix of faults that a shift could have, which leaves one row to spare.

@@ -27,7 +27,7 @@ test "with Caps Lock on, Q quits at the title, in a pause, at the list and in a 
     ((80, 24), "", "GENTLY DOWN THE HUMP"),
     ((80, 24), "1Q", "Paused"),
     ((80, 24), "1", "End of the day shift"),
-    ((60, 20), "", "The yard needs a terminal"),
+    ((60, 20), "", "Enlarge"),
   )
   (Terminal.columns, Terminal.rows) = size
   Stdin.after(1s, keys)

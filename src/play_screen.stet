@@ -4,6 +4,7 @@ import extra/tui { Run }
 import ./contact { Contact }
 import ./cut { Car, tick }
 import ./game { Game, News }
+import ./keys
 import ./layout { Junction }
 import ./look
 import ./picture
@@ -25,8 +26,8 @@ pub fn show(game: Game) {
 pub fn control(edit game: Game) {
   if ui.every("tick", tick) { game.advance() }
   for junction in Junction.all {
-    if ui.is_pressed(:char(look.switch_key(junction))) { game.throw(junction) }
-    if ui.is_pressed(:char(look.brake_key(junction))) { game.squeeze(junction) }
+    if keys.is_pressed(:char(look.switch_key(junction))) { game.throw(junction) }
+    if keys.is_pressed(:char(look.brake_key(junction))) { game.squeeze(junction) }
   }
 }
 

@@ -1,6 +1,7 @@
 // Which screen is shown, and the keys that lead from one to another.
 import extra/term_ui as ui
 import ./app { App }
+import ./keys
 import ./picture
 import ./play_screen
 import ./report_screen
@@ -10,7 +11,7 @@ import ./title_screen
 const screen_rows = 24
 
 // This runs again after every key or timer, so change the state only inside a handler, such as
-// `if ui.is_pressed(…)` or `if ui.every(…)`.
+// `if keys.is_pressed(…)` or `if ui.every(…)`.
 pub fn show(edit app: App) {
   ui.with_size((columns, rows) => {
     if columns < picture.columns or rows < screen_rows { return too_small() }
@@ -37,7 +38,7 @@ fn too_small() {
   ui.text(
     "The yard needs a terminal of {picture.columns} by {screen_rows}. Enlarge it, or press q."
   )
-  if ui.is_pressed(:char('q')) { ui.quit() }
+  if keys.is_pressed(:char('q')) { ui.quit() }
 }
 
 fn current_screen(edit app: App) {
@@ -53,9 +54,9 @@ fn current_screen(edit app: App) {
   play_screen.control(edit game)
 
   // Q is beside a switch's key, so by itself it doesn't throw the shift away.
-  if ui.is_pressed(:char(' '), help: "pause")
-      or ui.is_pressed(:char('q'))
-      or ui.is_pressed(:escape) {
+  if keys.is_pressed(:char(' '), help: "pause")
+      or keys.is_pressed(:char('q'))
+      or keys.is_pressed(:escape) {
     app.is_paused = true
   }
 }
@@ -63,22 +64,25 @@ fn current_screen(edit app: App) {
 fn title(edit app: App) {
   title_screen.show()
   for shift in Shift.all {
-    if ui.is_pressed(:char(title_screen.shift_key(shift)), help: shift.name) { app.start(shift) }
+    if keys.is_pressed(:char(title_screen.shift_key(shift)), help: shift.name) { app.start(shift) }
   }
 
-  if ui.is_pressed(:char('q'), help: "quit") { ui.quit() }
+  if keys.is_pressed(:char('q'), help: "quit") { ui.quit() }
 }
 
 fn pause_dialog(edit app: App) {
   ui.dialog("pause", "Paused", width: :fixed(60), () => {
-    if ui.is_pressed(:char(' '), help: "resume") or ui.is_pressed(:escape) { app.is_paused = false }
+    if keys.is_pressed(:char(' '), help: "resume") or keys.is_pressed(:escape) {
+      app.is_paused = false
+    }
+
     ways_out(edit app)
     ui.key_help()
   })
 }
 
 fn ways_out(edit app: App) {
-  if ui.is_pressed(:char('r'), help: "retry") { app.retry() }
-  if ui.is_pressed(:char('t'), help: "title") { app.leave_shift() }
-  if ui.is_pressed(:char('q'), help: "quit") { ui.quit() }
+  if keys.is_pressed(:char('r'), help: "retry") { app.retry() }
+  if keys.is_pressed(:char('t'), help: "title") { app.leave_shift() }
+  if keys.is_pressed(:char('q'), help: "quit") { ui.quit() }
 }
