@@ -34,13 +34,7 @@ pub fn draw(yard: Yard) -> Frame {
   for track in Track.all { draw_engine(edit frame, report.train_on(yard, track)) }
   draw_broken_crates(edit frame, yard.contacts)
   draw_waiting(edit frame, yard)
-
-  // The cars go on last, so that no tag can hide one.
-  for at, arrival in forecast.arrivals(yard) { draw_tags(edit frame, yard.cuts[at], arrival) }
-  for cut in yard.cuts {
-    for place, car in cut.cars { draw_car(edit frame, car, cut.line, cut.nose_of(place)) }
-  }
-
+  draw_cuts(edit frame, yard.cuts, forecast.arrivals(yard))
   frame
 }
 
@@ -159,6 +153,14 @@ fn car_cell(line: Line, nose: Int) -> (Int, Int) {
 fn draw_car(edit frame: Frame, car: Car, line: Line, nose: Int) {
   (column, row) = car_cell(line, nose)
   frame.put_row(column, row, [look.car(car)])
+}
+
+// The cars go on last, so that no tag can hide one.
+fn draw_cuts(edit frame: Frame, cuts: [Cut], arrivals: [Arrival?]) {
+  for at, arrival in arrivals { draw_tags(edit frame, cuts[at], arrival) }
+  for cut in cuts {
+    for place, car in cut.cars { draw_car(edit frame, car, cut.line, cut.nose_of(place)) }
+  }
 }
 
 // Above a cut goes how it's going to arrive, and above each misrouted car a cross.

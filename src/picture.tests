@@ -120,3 +120,40 @@ test "a crash anywhere is marked close by, and covers nothing" {
     expect added == "*3"
   }
 }
+
+// Cars for these trains, of which the first begins at this column.
+fn cut_at(line: Line, column: Int, trains: [Track]) -> Cut {
+  cars = trains.map(train => Car { number: 1, train, weight: :medium })
+  Cut { cars, line, nose: column * cell + car_length, speed: 0 }
+}
+
+// Draws cuts with the tags that are given, and nothing else. Returns the rows that aren't empty.
+fn staged(from_column: Int, cuts: [Cut], arrivals: [Arrival?]) -> List<Text> {
+  var frame = Frame.new((columns, rows))
+  draw_cuts(edit frame, cuts, arrivals)
+  frame.text().lines().filter(row => not row.is_blank()).map(row => "{row[from_column..]}")
+}
+
+test "a cross gives way to the tag of the car ahead" {
+  shown = staged(50, [cut_at(:a, 55, [:b]), cut_at(:a, 50, [:c])], [:short, :hard(5300)])
+  expect shown[0] == "5.3! short ✗"
+  expect shown[1] == "[C=] [B=]"
+}
+
+test "the cross of a car that leads others gives way to a stuck car's tag" {
+  shown = staged(42, [cut_at(:a, 56, [:b]), cut_at(:a, 50, [:c, :a, :d])], [none, :short])
+  expect shown[0] == " ✗      short stuck ✗"
+  expect shown[1] == "[D=][A=][C=]  [B=]"
+}
+
+test "the tags of two cars that are about to touch have a space between them" {
+  shown = staged(50, [cut_at(:a, 54, [:a]), cut_at(:a, 50, [:a])], [:short, :hard(6600)])
+  expect shown[0] == "6.6! short"
+  expect shown[1] == "[A=][A=]"
+}
+
+test "a misrouted car by itself has its tag above it, and its cross after that" {
+  shown = staged(50, [cut_at(:a, 50, [:b])], [:hard(5300)])
+  expect shown[0] == "5.3! ✗"
+  expect shown[1] == "[B=]"
+}
