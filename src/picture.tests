@@ -1,4 +1,6 @@
+import random
 import ./cut { Weight }
+import ./shift { Shift }
 import ./yard { Waybill }
 
 fn one_car(train: Track, weight: Weight) -> Yard { Yard.new([Waybill { train, weight }], 100) }
@@ -156,4 +158,133 @@ test "a misrouted car by itself has its tag above it, and its cross after that" 
   shown = staged(50, [cut_at(:a, 50, [:b])], [:hard(5300)])
   expect shown[0] == "5.3! ✗"
   expect shown[1] == "[B=]"
+}
+
+// Stands for the rails and labels that a tag may be drawn over.
+const scenery = '~'
+
+// A tag or a cross as it would be drawn if its car were alone. `car` is that car's first column.
+data Wanted { text: Text, row: Int, column: Int, car: Int }
+
+// They're listed from left to right.
+fn wanted_for(cuts: [Cut], arrivals: [Arrival?]) -> List<Wanted> {
+  var wanted = List<Wanted>()
+  for at, cut in cuts {
+    for place, each in cut.cars {
+      (car, row) = car_cell(cut.line, cut.nose_of(place))
+      text = if place == 0 and not cut.is_home() { tag(arrivals[at]).text } else { "" }
+      if text != "" { wanted.push(Wanted { text, row: row - 1, column: car, car }) }
+      if leads_to(cut.line, each.train.line) { continue }
+      wanted.push(Wanted { text: "✗", row: row - 1, column: car + text.char_count() + 1, car })
+    }
+  }
+
+  wanted.sorted_by(each => each.car)
+}
+
+// Each stretch of writing in a row, with its first column.
+fn words_in(chars: [Char]) -> List<(Int, Text)> {
+  var words = List<(Int, Text)>()
+  for at, char in chars {
+    if char == ' ' or char == scenery { continue }
+    if at == 0 or chars[at - 1] == ' ' or chars[at - 1] == scenery { words.push((at, "")) }
+    words[words.size - 1].1.push_char(char)
+  }
+
+  words
+}
+
+fn expect_car(cells: [List<Char>], car: Car, line: Line, nose: Int) {
+  (column, row) = car_cell(line, nose)
+  expect cells[row][column..column + 4] == look.car(car).text.char_list()
+}
+
+// Reads the cuts back from a picture of them. Every car is whole, and all else is a whole tag or
+// cross that's where it would be anyway, or above its own car. Returns how many of those there are.
+fn check_cuts(cuts: [Cut], arrivals: [Arrival?]) -> Size {
+  var frame = Frame.new((columns, rows)), shown = 0
+  for row in 0..rows { frame.put(0, row, "{scenery}".repeat(columns), look.plain) }
+  draw_cuts(edit frame, cuts, arrivals)
+
+  var cells = cells_of(frame)
+  for cut in cuts {
+    for place, car in cut.cars {
+      expect_car(cells, car, cut.line, cut.nose_of(place))
+      (column, row) = car_cell(cut.line, cut.nose_of(place))
+      for at in column..column + 4 { cells[row][at] = scenery }
+    }
+  }
+
+  all_wanted = wanted_for(cuts, arrivals)
+  for row, chars in cells {
+    wanted = all_wanted.filter(each => each.row == row)
+    words = words_in(chars)
+    var next = 0
+    for at, (column, text) in words {
+      end = column + text.char_count()
+      found = wanted[next..].find_where(
+        each => each.text == text
+          and (column == each.column or (column < each.car + 4 and each.car < end))
+      )
+      next += 1 + (found else panic("{text} at column {column} is no car's, in\n{frame.text()}"))
+      if words.get(at + 1)?.0 == end + 1 { expect chars[end] == ' ' }
+    }
+
+    // Leaving everything out would be tidy too, but the tag that matters most always has room.
+    if wanted.first_where(each => each.text != "✗" and each.text != "stuck") is some(first) {
+      expect words.any(((_, text)) => text == first.text)
+    }
+
+    shown += words.size
+  }
+
+  shown
+}
+
+type Gap = Int where 0 <= it <= 3
+type Followers = List<Track> where it.size <= 2
+type TagSpeed = Int where 0 <= it <= 12_000
+type Tagged = short | stuck | gentle(TagSpeed) | hard(TagSpeed)
+
+// A cut, and the number of empty columns behind it.
+data Queued { leader: Track, followers: Followers, tagged: Tagged, gap: Gap }
+
+// The queue is drawn at every column of its route, so that it's tried on each of the slopes.
+test "tags are whole and apart in any queue of cars" (track: Track, queue: List<Queued>) {
+  arrivals: List<Arrival?> = queue.map(each => match each.tagged {
+    :short => some(Arrival.short)
+    :stuck => none
+    :gentle(speed) => some(Arrival.gentle(speed))
+    :hard(speed) => some(Arrival.hard(speed))
+  })
+
+  for front in 6..=68 {
+    var cuts = List<Cut>(), column = front
+    for each in queue {
+      if column - 4 * each.followers.size < 6 { break }
+      cuts.push(cut_at(track.line, column, [each.leader] + each.followers))
+      column -= 4 * (1 + each.followers.size) + each.gap
+    }
+
+    _ = check_cuts(cuts, arrivals[..cuts.size])
+  }
+}
+
+test "tags are whole and apart on careless night shifts, and hide no car on the hump" {
+  (seed, squeezes) = each((7, 15), (7, 30), (8, 45))
+  var yard = Shift.night.deal(u64(seed)), rng = random.new(u64(seed)), shown = 0
+  while not yard.is_over() {
+    junction = Junction.all[rng.below(3)]
+    if not yard.waiting().is_empty() and rng.below(100) < squeezes { yard.squeeze(junction) }
+    if rng.below(100) < 5 { _ = yard.throw(junction) }
+    yard.advance()
+    if rng.below(10) != 0 { continue }
+
+    shown += check_cuts(yard.cuts, forecast.arrivals(yard))
+    if yard.waiting().first() is some(next) and yard.pushed_to >= car_length {
+      expect_car(cells_of(draw(yard)), next, :lead, yard.pushed_to)
+    }
+  }
+
+  expect shown > 1000
 }
