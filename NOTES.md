@@ -10,6 +10,7 @@
 7. Every shift comes to an end once the brakes are left alone, and a careful player can finish it without a fault.
 8. A green tag can be trusted: if the switches are thrown in time and nothing hits the car from behind, it's coupled to an engine with nothing broken.
 9. Caps Lock makes no difference to any key: on every screen, a capital does exactly what its small letter does there.
+10. No tag is ever shown in part, or run into another. There's a space between any two tags or crosses, and none hides a car.
 
 ## Other rules
 - A throw of a locked switch is refused, and isn't kept for later.
@@ -25,6 +26,9 @@
 - The hump waits while a car is in its way. The shift ends when every car is at rest, and either none is left or they've backed up to the hump. A car that's held in a brake isn't at rest.
 - A car's tag supposes that no brake is squeezed again, that each switch is thrown for the next car as soon as it's free, and that nothing runs into the car from behind. It follows the car until it stops, along with any cars that it joins.
 - A tag is red if anything would break on the way, and then shows how fast the car itself would be going. Otherwise it's `short` unless the car would end up coupled to an engine, and a green one shows the greatest difference in speed.
+- A tag begins above its car's first column, and a misrouted car's cross comes after it. One that has no room there moves sideways, as little as it can, with part of it still above its own car. Tags and crosses keep their order, and never move to another row.
+- Where there's still no room for all, whole ones are left out: crosses first, then `stuck`, and then the tag of the car that's farther from the hump. A car whose tag is left out has no cross either.
+- A tag or cross that touches nothing stays where it is, unless that would leave another car's tag out. It never moves for a cross.
 - Speeds are shown rounded up, so 4.0 is always safe.
 - The screens show the keys as small letters.
 - The clock stops during a pause, and while the terminal is smaller than 80 by 24.

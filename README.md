@@ -33,10 +33,12 @@ Caps Lock makes no difference. A squeeze lasts a quarter of a second. A key that
 
 The tag above a car says how it will arrive if you brake it no more: `7.4!` is too fast, `3.1✓` is right, and `short` won't get there. It allows for the cars ahead, but not for one that may run into it from behind. Heavy cars (`≡`) roll farther and take more braking than medium (`=`) or light (`-`) ones, and every car needs more as its track fills. Brake late when you can, since a slow car lets the next one catch up before you can flip the switch between them.
 
+A misrouted car has a cross, `✗`. When cars are close together, their tags and crosses move aside. If there's still no room, whole ones are left out, crosses first.
+
 The shift ends with a list of the trains completed, the cars misrouted or stranded, and the crates broken. A train is complete when all of its cars are coupled to its engine, with no stray among them.
 
 ## What's proved
-These hold for any cars, and for any order of throws, squeezes and ticks. The claims are in src/yard.stet and src/report.stet, and in the layout, cut, contact, motion and game modules beside them.
+These hold for any cars, and for any order of throws, squeezes and ticks. The claims are in src/yard.stet and src/report.stet, and in the layout, cut, contact, motion, game and marks modules beside them.
 
 **Switches**
 - A switch never moves while any part of a car is on it, and can always be flipped when none is.
@@ -65,6 +67,9 @@ These hold for any cars, and for any order of throws, squeezes and ticks. The cl
 - Once the brakes are left alone, the shift ends, whatever is done with the switches. A player who keeps a car held in the brakes can put that off.
 - It ends exactly when every car is at rest, and the hump has no cars left or has one in its way.
 
+**Tags and crosses,** as they're arranged in a row, before they're drawn
+- There's a space between any two, and none overlaps a car that's listed as being in that row. Each is in its usual place, or has a part above its own car.
+
 ## Where the proofs stop
 - The proof that a shift ends gives no useful limit on how long that takes.
 - The claims don't say which of two contacts in one tick really came first, or that the car from behind was the faster one in a pile-up.
@@ -74,6 +79,7 @@ These hold for any cars, and for any order of throws, squeezes and ticks. The cl
 ## What's only tested
 - The measurements, how cars roll and brake, and that a shift ends within minutes of the last key. An independent inspector follows shifts that are played at random. It works out each car's speed and each contact for itself, and checks the rules after every tick, and the list at the end.
 - The tags that forecast an arrival. They come from rolling a copy of the yard, which is only proved to stop, and are compared with what really happens on shifts that are played at random.
+- Which tags and crosses move or are left out, which is compared with a slow search. Gathering them and the cars by row, and drawing them whole, is checked by reading back pictures of generated queues of cars and of careless shifts.
 - The deal, the pace of the hump, and the radio.
 - That a shift can be won. A simulated player who presses four keys a second finishes without a fault on 20 fixed deals of each shift, on generated ones, and on lopsided ones.
 - That Caps Lock makes no difference. Every capital is compared with its small letter on every screen.

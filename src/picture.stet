@@ -5,6 +5,7 @@ import ./cut { Car, Cut }
 import ./forecast { Arrival }
 import ./layout { Junction, Line, Side, Track, car_length, cell, leads_to, track_end }
 import ./look
+import ./marks { Mark, Placed }
 import ./report
 import ./yard { Yard }
 
@@ -155,22 +156,52 @@ fn draw_car(edit frame: Frame, car: Car, line: Line, nose: Int) {
   frame.put_row(column, row, [look.car(car)])
 }
 
-// The cars go on last, so that no tag can hide one.
+// The cars go on last, so that the space before a cross can't hide one.
 fn draw_cuts(edit frame: Frame, cuts: [Cut], arrivals: [Arrival?]) {
-  for at, arrival in arrivals { draw_tags(edit frame, cuts[at], arrival) }
+  var marks_by_row = List.filled(rows, List<Mark>()), cars_by_row = List.filled(rows, List<Int>())
+  for at, cut in cuts {
+    for place in 0..cut.cars.size {
+      (column, row) = car_cell(cut.line, cut.nose_of(place))
+      cars_by_row[row].push(column)
+      marks_by_row[row - 1].append(marks_above(cut, place, column, arrivals[at]))
+    }
+  }
+
+  for row, in_row in marks_by_row {
+    draw_marks(edit frame, row, marks.arrange(in_row.sorted_by(mark => mark.car), cars_by_row[row]))
+  }
+
   for cut in cuts {
     for place, car in cut.cars { draw_car(edit frame, car, cut.line, cut.nose_of(place)) }
   }
 }
 
 // Above a cut goes how it's going to arrive, and above each misrouted car a cross.
-fn draw_tags(edit frame: Frame, cut: Cut, arrival: Arrival?) {
-  for place, car in reverse cut.cars {
-    (column, row) = car_cell(cut.line, cut.nose_of(place))
-    var runs = List<Run>()
-    if place == 0 and not cut.is_home() { runs.push(tag(arrival)) }
-    if report.fate(cut, car) is :misrouted { runs.push(Run { text: " ✗", style: look.bad }) }
-    frame.put_row(column, row - 1, runs)
+fn marks_above(cut: Cut, place: Size, column: Int, arrival: Arrival?) -> List<Mark> {
+  var above = List<Mark>(), end = column
+  if place == 0 and not cut.is_home() {
+    kind: marks.Kind = if arrival is none { :stuck } else { :forecast }
+    run = tag(arrival)
+    end += run.text.char_count()
+    above.push(Mark { kind, run, car: column, usual: column })
+  }
+
+  if report.fate(cut, cut.cars[place]) is :misrouted {
+    cross = Run { text: "✗", style: look.bad }
+    above.push(Mark { kind: :cross, run: cross, car: column, usual: end + 1 })
+  }
+
+  above
+}
+
+fn draw_marks(edit frame: Frame, row: Int, placed: [Placed]) {
+  for at, each in placed {
+    // There may be a rail behind the space that sets a mark apart.
+    if each.mark.kind is :cross or (at > 0 and placed[at - 1].end() + 1 == each.column) {
+      frame.put(each.column - 1, row, " ", each.mark.run.style)
+    }
+
+    frame.put_row(each.column, row, [each.mark.run])
   }
 }
 

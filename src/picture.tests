@@ -160,6 +160,23 @@ test "a misrouted car by itself has its tag above it, and its cross after that" 
   expect shown[1] == "[B=]"
 }
 
+test "a tag moves aside for a cross, if that leaves room for both" {
+  shown = staged(50, [cut_at(:a, 55, [:a]), cut_at(:a, 50, [:b])], [:short, :hard(5300)])
+  expect shown[0] == "5.3! ✗ short"
+  expect shown[1] == "[B=] [A=]"
+}
+
+test "a cross is left out if a tag needs its place, even if nothing touched it before" {
+  shown = staged(39, [cut_at(:a, 47, [:c]), cut_at(:a, 43, [:d, :c])], [none, :short])
+  expect shown[0] == " ✗  short stuck"
+  expect shown[1] == "[C=][D=][C=]"
+}
+
+test "on a slope, a tag moves out from behind the car ahead" {
+  shown = staged(31, [cut_at(:a, 36, [:a]), cut_at(:a, 32, [:a])], [:hard(5300), :short])
+  expect shown == ["     5.3!", "short[A=]", " [A=]"]
+}
+
 // Stands for the rails and labels that a tag may be drawn over.
 const scenery = '~'
 
