@@ -26,7 +26,7 @@ pub table Weight | tons: Int | drag: Int {
   heavy          | 70        | 17
 }
 
-// `number` is the car's place in the order that they come over the hump, counted from 1.
+// `number` is the car's place in the order that they first come over the hump, counted from 1.
 pub data Car { number: Int, train: Track, weight: Weight }
 
 // The cars are listed from the front. `nose` is the first one's position, and `line` is its line.

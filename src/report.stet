@@ -98,7 +98,7 @@ pub data Report {
   // The contacts that broke something, in the order that they happened.
   crashes: List<Contact>,
   crates_broken: Int,
-  // The cars that haven't been let go. At the end, there are some only if the yard is blocked.
+  // The cars that are on the hump. At the end, there are some only if the yard is blocked.
   waiting: Size,
 }
 
@@ -125,22 +125,24 @@ pub fn Report.new(yard: Yard) -> Report {
 
   claim result.trains.size == 4
     and every track: Track { result.trains[Int(track)] == train_on(yard, track) }
-  claim result.waiting == yard.cars.size - yard.humped
+  claim result.waiting == yard.lineup.size - yard.humped
 
-  // At the end, each car that was let go is in its own train, misrouted or stranded, and only one.
+  // At the end, each car is in its own train, misrouted, stranded or waiting, and only one.
   claim if has_ended(yard) {
-    every car in yard.cars[..yard.humped] {
+    every car in yard.cars {
       result.trains[Int(car.train)].coupled.count(each => each == car)
           + result.misrouted.count(stray => stray.car == car)
           + result.stranded.count(each => each == car)
+          + yard.lineup[yard.humped..].count(each => each == car)
         == 1
     }
   } by {
-    prove every car in yard.cars[..yard.humped] {
+    prove every car in yard.cars {
       not has_ended(yard)
         or times_in(yard.cuts, car, cut => is_at_engine(cut, car.train))
             + times_in(yard.cuts, car, cut => is_astray(cut, car))
             + times_in(yard.cuts, car, cut => is_stranded(cut, car))
+            + yard.lineup[yard.humped..].count(each => each == car)
           == 1
     } by {
       has_one_fate(yard, car)

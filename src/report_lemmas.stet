@@ -2,11 +2,12 @@
 part of report
 
 proof fn has_one_fate(yard: Yard, car: Car) {
-  require yard.cars[..yard.humped].has(car)
+  require yard.cars.has(car)
   claim if has_ended(yard) {
     times_in(yard.cuts, car, cut => is_at_engine(cut, car.train))
         + times_in(yard.cuts, car, cut => is_astray(cut, car))
         + times_in(yard.cuts, car, cut => is_stranded(cut, car))
+        + yard.lineup[yard.humped..].count(each => each == car)
       == 1
   }
 

@@ -16,25 +16,32 @@ pub data Waybill { train: Track, weight: Weight }
 pub type Headway = Int where 1 <= it <= car_length
 
 pub type Yard {
-  // All of the shift's cars. The first `humped` of them have been let go.
+  // All of the shift's cars, by number.
   pub readonly cars: List<Car>,
+  // The cars in the order that they go over the hump, once for each trip. The first `humped` of
+  // them have been let go.
+  pub readonly lineup: List<Car>,
   pub readonly humped: Size = 0,
   // The nose of the next car to be let go.
   pub readonly pushed_to: Int = release_at - car_length,
   push_speed: Speed,
-  // The cars that have been let go, earliest first.
+  // The cars that are in the yard. Of any on the same rails, the earliest come first.
   pub readonly cuts: List<Cut> = [],
   pub readonly switches: Switches = Switches {},
   pub readonly brakes: Brakes = Brakes.new(),
   pub readonly contacts: List<Contact> = [],
 }
+  claim @humped <= @lineup.size and @cars.size <= @lineup.size
+
   // No car has jumped to another line, and none is on a switch that's set against it.
   claim every cut in @cuts { is_on_the_rails(cut, @switches) }
 
   // No car has run into or past another, the engine, or the cars that are waiting. There's always a
   // gap between two cuts, so cars that touch are coupled.
   claim every later in 0..@cuts.size {
-    every earlier in 0..later { keeps_behind(@cuts[later], @cuts[earlier]) }
+    every earlier in 0..later {
+      keeps_behind(@cuts[later], @cuts[earlier], @lineup[..@humped])
+    }
   }
   claim every cut in @cuts { @pushed_to <= tail_of(cut) and cut.nose <= track_end }
   claim 0 <= @pushed_to < release_at and 1 <= @push_speed <= car_length
@@ -45,22 +52,22 @@ pub type Yard {
   // A cut is no faster than the distance that it has come, which keeps its speed from overflowing.
   claim every cut in @cuts { cut.speed <= cut.nose }
 
-  // Coupled cars stand in the order that they came over the hump.
-  claim every cut in @cuts { is_in_order(cut.cars, @humped) }
-  claim @humped <= @cars.size and every at in 0..@cars.size { @cars[at].number == at + 1 }
+  // Coupled cars stand in the order that they last came over the hump.
+  claim every cut in @cuts { is_in_order(cut.cars, @lineup[..@humped]) }
+  claim every at in 0..@cars.size { @cars[at].number == at + 1 }
 
-  // Each car that has been let go is in the yard once, and no other is.
+  // Each of the shift's cars is either in the yard or waiting, just once, and no other is.
   claim every car: Car {
     @cuts.sum(cut => cut.cars.count(each => each == car))
-      == @cars[..@humped].count(each => each == car)
+        + @lineup[@humped..].count(each => each == car)
+      == @cars.count(each => each == car)
   }
 
-  // A car that has been let go has had one contact, unless there's still nothing coupled ahead of
-  // it.
+  // A car has had one contact on each trip, unless there's still nothing coupled ahead of it.
   claim every car: Car {
     @contacts.count(contact => contact.car == car)
         + @cuts.count(cut => cut.cars[0] == car and cut.nose != track_end)
-      == @cars[..@humped].count(each => each == car)
+      == @lineup[..@humped].count(each => each == car)
   }
 
   // No contact is ever changed or forgotten.
@@ -94,30 +101,40 @@ spec fn fits_junction(cut: Cut, junction: Junction, side: Side) -> Bool {
 }
 
 // Until their routes part, a later cut is behind an earlier one, clear of it, and has later cars.
-spec fn keeps_behind(later: Cut, earlier: Cut) -> Bool {
+spec fn keeps_behind(later: Cut, earlier: Cut, trips: [Car]) -> Bool {
   have_parted = not leads_to(later.line, earlier.line) and not leads_to(earlier.line, later.line)
   have_parted
     or (later.nose < tail_of(earlier)
-      and later.cars[0].number > earlier.cars[earlier.cars.size - 1].number)
+      and latest_trip(later.cars[0], trips)
+        > latest_trip(earlier.cars[earlier.cars.size - 1], trips))
 }
 
-spec fn is_in_order(cars: [Car], humped: Int) -> Bool {
-  (every at in 1..cars.size { cars[at - 1].number < cars[at].number })
-    and cars[0].number <= cars[cars.size - 1].number <= humped
+spec fn is_in_order(cars: [Car], trips: [Car]) -> Bool {
+  (every at in 1..cars.size {
+    latest_trip(cars[at - 1], trips) < latest_trip(cars[at], trips)
+  }) and latest_trip(cars[0], trips) <= latest_trip(cars[cars.size - 1], trips)
+}
+
+// Where the car last comes among these trips over the hump, counted from 1.
+spec fn latest_trip(car: Car, trips: [Car]) -> Int {
+  claim 0 <= result <= trips.size
+
+  last = trips.last() else return 0
+  if last == car { trips.size } else { latest_trip(car, trips[..trips.size - 1]) }
 }
 
 // Nothing more can happen: no car is moving or would move with the brakes off, and the hump has no
 // cars left or has one in its way.
 pub spec fn has_ended(yard: Yard) -> Bool {
   (every cut in yard.cuts { stays_put(cut, Brakes.new()) })
-    and (yard.humped == yard.cars.size
+    and (yard.humped == yard.lineup.size
       or any cut in yard.cuts { tail_of(cut) <= yard.pushed_to + yard.push_speed })
 }
 
 // A limit on the ticks that the shift has left, if no brake is squeezed again. It's far too high to
 // be an estimate. It doesn't depend on the switches.
 pub spec fn work_left(yard: Yard) -> Int {
-  pushing_left = (yard.cars.size - yard.humped) * 2 * track_end + release_at - yard.pushed_to
+  pushing_left = (yard.lineup.size - yard.humped) * 2 * track_end + release_at - yard.pushed_to
   braking_left =
     grip_left(yard.brakes, :first) + grip_left(yard.brakes, :upper) + grip_left(yard.brakes, :lower)
   pushing_left + rolling_left(yard.cuts) + braking_left
@@ -129,10 +146,10 @@ pub fn Yard.new(waybills: [Waybill], headway: Headway) -> Yard {
     cars.push(Car { number: at + 1, train: waybill.train, weight: waybill.weight })
   }
 
-  Yard { cars, push_speed: car_length / headway }
+  Yard { cars, lineup: cars, push_speed: car_length / headway }
 }
 
-pub fn Yard.waiting(self) -> [Car] { @cars[@humped..] }
+pub fn Yard.waiting(self) -> [Car] { @lineup[@humped..] }
 
 pub fn Yard.is_locked(self, junction: Junction) -> Bool {
   @cuts.any(cut => cut.is_on_switch(junction))
@@ -169,7 +186,7 @@ pub fn Yard.squeeze(edit self, junction: Junction) {
 // of it is now.
 pub fn Yard.advance(edit self) {
   claim never panics
-  claim @switches == old @switches and @cars == old @cars
+  claim @switches == old @switches and @cars == old @cars and @lineup == old @lineup
   claim every junction: Junction {
     grip_left(@brakes, junction) == max(grip_left(old @brakes, junction) - 1, 0)
   }
@@ -199,7 +216,7 @@ pub fn Yard.advance(edit self) {
   // A cut carries on at the speed that its cars share, unless it's home or has just been let go.
   claim every after in @cuts {
     after.nose == track_end
-      or after.cars[0].number > old @humped
+      or (@humped > old @humped and after.cars == [@lineup[old @humped]])
       or after.speed == row_speed(after.cars, start, brakes)
   }
 
@@ -407,16 +424,17 @@ pub fn Yard.crates_broken(self) -> Int {
 
 // The hump's engine waits while there's a car in its way.
 fn Yard.can_push(self) -> Bool {
-  @humped < @cars.size and @cuts.all(cut => cut.tail() > @pushed_to + @push_speed)
+  @humped < @lineup.size and @cuts.all(cut => cut.tail() > @pushed_to + @push_speed)
 }
 
 fn Yard.push(edit self) {
   claim @cuts == old @cuts
     or (@cuts.size == (old @cuts).size + 1
       and @cuts[..@cuts.size - 1] == old @cuts
-      and @cuts[@cuts.size - 1].cars[0].number > old @humped)
+      and @humped > old @humped
+      and @cuts[@cuts.size - 1].cars == [@lineup[old @humped]])
   claim work_left(self) <= work_left(old self)
-  claim if old @humped < @cars.size
+  claim if old @humped < @lineup.size
       and every cut in old @cuts { tail_of(cut) > old @pushed_to + @push_speed } {
     work_left(self) < work_left(old self)
   }
@@ -425,7 +443,7 @@ fn Yard.push(edit self) {
   @pushed_to += @push_speed
   if @pushed_to < release_at { return }
 
-  @cuts.push(Cut { cars: [@cars[@humped]], line: :lead, nose: @pushed_to, speed: @push_speed })
+  @cuts.push(Cut { cars: [@lineup[@humped]], line: :lead, nose: @pushed_to, speed: @push_speed })
   @humped += 1
   @pushed_to -= car_length
 }
@@ -438,10 +456,9 @@ pub fn Yard.is_over(self) -> Bool {
   not @can_push() and @cuts.all(cut => cut.is_at_rest())
 }
 
-pub proof fn no_car_has_two_contacts(yard: Yard, car: Car) {
-  claim yard.contacts.count(contact => contact.car == car) <= 1
-
-  numbers_are_unique(yard.cars[..yard.humped], car)
+pub proof fn no_car_has_more_contacts_than_trips(yard: Yard, car: Car) {
+  claim yard.contacts.count(contact => contact.car == car)
+    <= yard.lineup[..yard.humped].count(each => each == car)
 }
 
 // No car is in the list twice, if each is numbered by its place.
@@ -456,5 +473,5 @@ pub proof fn no_car_is_in_two_cuts(yard: Yard, first: Int, second: Int, car: Car
   require 0 <= first < second < yard.cuts.size
   claim not (yard.cuts[first].cars.has(car) and yard.cuts[second].cars.has(car))
 
-  numbers_are_unique(yard.cars[..yard.humped], car)
+  numbers_are_unique(yard.cars, car)
 }
