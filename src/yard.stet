@@ -30,6 +30,7 @@ pub type Yard {
   pub readonly switches: Switches = Switches {},
   pub readonly brakes: Brakes = Brakes.new(),
   pub readonly contacts: List<Contact> = [],
+  pub readonly trims_used: Size = 0,
 }
   claim @humped <= @lineup.size and @cars.size <= @lineup.size
 
@@ -123,10 +124,15 @@ spec fn latest_trip(car: Car, trips: [Car]) -> Int {
   if last == car { trips.size } else { latest_trip(car, trips[..trips.size - 1]) }
 }
 
-// Nothing more can happen: no car is moving or would move with the brakes off, and the hump has no
-// cars left or has one in its way.
+// No car is moving, or would move with the brakes off.
+pub spec fn is_still(cuts: [Cut]) -> Bool {
+  every cut in cuts { stays_put(cut, Brakes.new()) }
+}
+
+// Nothing more can happen without a trim: all is still, and the hump has no cars left or has one in
+// its way.
 pub spec fn has_ended(yard: Yard) -> Bool {
-  (every cut in yard.cuts { stays_put(cut, Brakes.new()) })
+  is_still(yard.cuts)
     and (yard.humped == yard.lineup.size
       or any cut in yard.cuts { tail_of(cut) <= yard.pushed_to + yard.push_speed })
 }
@@ -187,6 +193,7 @@ pub fn Yard.squeeze(edit self, junction: Junction) {
 pub fn Yard.advance(edit self) {
   claim never panics
   claim @switches == old @switches and @cars == old @cars and @lineup == old @lineup
+  claim @trims_used == old @trims_used
   claim every junction: Junction {
     grip_left(@brakes, junction) == max(grip_left(old @brakes, junction) - 1, 0)
   }
@@ -448,13 +455,91 @@ fn Yard.push(edit self) {
   @pushed_to -= car_length
 }
 
-// Whether nothing more can happen: every car is at rest, and either the last has been let go or the
-// cars have backed up to the hump.
+pub fn Yard.is_at_rest(self) -> Bool {
+  claim result == is_still(@cuts)
+
+  @cuts.all(cut => cut.is_at_rest())
+}
+
+// Whether nothing more can happen without a trim: every car is at rest, and either the last has
+// been let go or the cars have backed up to the hump.
 pub fn Yard.is_over(self) -> Bool {
   claim result == has_ended(self)
 
-  not @can_push() and @cuts.all(cut => cut.is_at_rest())
+  not @can_push() and @is_at_rest()
 }
+
+// A track's cars from its engine back, ignoring gaps. A car is on the track that its cut's front
+// is.
+pub spec fn row_on(cuts: [Cut], track: Track) -> [Car] {
+  last = cuts.last() else return []
+  ahead = row_on(cuts[..cuts.size - 1], track)
+  if last.line == track.line { ahead + last.cars } else { ahead }
+}
+
+// Returns the cars that a trim would leave on the track, and those that it would pull.
+pub fn Yard.plan_trim(self, track: Track) -> (List<Car>, List<Car>) {
+  claim result.0 + result.1 == row_on(@cuts, track)
+  claim every car in result.0 { car.train == track }
+  claim result.1.size == 0 or result.1[0].train != track
+
+  var row = List<Car>()
+  for at, cut in @cuts {
+    invariant row == row_on(@cuts[..at], track)
+
+    if cut.line == track.line { row.extend(cut.cars) }
+  }
+
+  pulled = row.split_off(row.find_where(car => car.train != track) else row.size)
+  (row, pulled)
+}
+
+// Shoves the track's cars home, and sends the first stray and all behind it back to the hump.
+pub fn Yard.trim(edit self, track: Track) {
+  proved require is_still(@cuts)
+  spec row = row_on(old @cuts, track)
+  spec kept_count = row.find_where(car => car.train != track) else row.size
+
+  // Only the track's own cars are left on it, all coupled to their engine.
+  claim every cut in @cuts {
+    cut.line != track.line
+      or (cut.nose == track_end and every car in cut.cars { car.train == track })
+  }
+
+  // They're the ones before the first stray. The rest join the waiting cars, front one first.
+  claim row_on(@cuts, track) == row[..kept_count]
+  claim @lineup == old @lineup + row[kept_count..]
+
+  // No other track is touched, and nothing breaks.
+  claim @cuts.filter(cut => cut.line != track.line)
+    == (old @cuts).filter(cut => cut.line != track.line)
+  claim every new in (old @contacts).size..@contacts.size { @contacts[new].closing_speed == 0 }
+  claim identical(self, Yard {
+    ..old self,
+    cuts: @cuts,
+    lineup: @lineup,
+    contacts: @contacts,
+    trims_used: old @trims_used + 1,
+  })
+
+  (kept, pulled) = @plan_trim(track)
+
+  // The engine first closes every gap, which is the one contact of the car behind that gap.
+  for cut in @cuts {
+    if cut.line == track.line and not cut.is_home() { @contacts.push(contact_of(cut, 0)) }
+  }
+
+  @cuts.retain(cut => cut.line != track.line)
+  if not kept.is_empty() {
+    @cuts.push(Cut { cars: kept, line: track.line, nose: track_end, speed: 0 })
+  }
+
+  @lineup.extend(pulled)
+  @trims_used += 1
+}
+
+// A car counts each time that it's pulled.
+pub fn Yard.cars_pulled(self) -> Size { @lineup.size - @cars.size }
 
 pub proof fn no_car_has_more_contacts_than_trips(yard: Yard, car: Car) {
   claim yard.contacts.count(contact => contact.car == car)

@@ -1,4 +1,5 @@
 import ./cut { mph }
+import ./shift { Shift }
 
 const six_seconds = 120
 
@@ -179,4 +180,74 @@ test "a car couples if it only just touches, and not if it stops a hair short" {
   yard.cuts[1].nose = 56 * layout.cell - 5 - gap
   yard.finish()
   expect yard.cuts.size == 1 + gap and yard.contacts.size == 1 - gap
+}
+
+// `standing` has the line of each cut in the yard, the column of its nose and its cars' numbers.
+// The other cars are waiting. Each car that's coupled has broken one crate.
+fn staged(trains: [Track], standing: [(layout.Line, Int, List<Int>)]) -> Yard {
+  cars = Yard.new(trains.map(train => Waybill { train, weight: :medium }), six_seconds).cars
+  var cuts = List<Cut>(), contacts = List<Contact>()
+  for (line, column, in_cut) in standing {
+    nose = column * layout.cell
+    cuts.push(Cut { cars: in_cut.map(number => cars[number - 1]), line, nose, speed: 0 })
+    for number in in_cut[if nose == track_end { 0 } else { 1 }..] {
+      contacts.push(Contact { car: cars[number - 1], closing_speed: 5 * mph, line, position: nose })
+    }
+  }
+
+  humped = cuts.sum(cut => cut.cars.size)
+  Yard { cars, lineup: cars, humped, push_speed: car_length / six_seconds, cuts, contacts }
+}
+
+fn Yard.standing(self) -> List<(layout.Line, Int, List<Int>)> {
+  @cuts.map(cut => (cut.line, cut.nose / layout.cell, numbers(cut))).sorted_by(each => Int(each.0))
+}
+
+fn Yard.waiting_numbers(self) -> List<Int> { @waiting().map(car => car.number) }
+
+fn Yard.trim_at_rest(edit self, track: Track) {
+  if not @is_at_rest() { panic("a car is still moving") }
+  @trim(track)
+}
+
+test "a trim shoves home the cars before the first stray, and pulls the rest, breaking nothing" {
+  var yard = staged(
+    [:b, :a, :b, :d, :c, :b, :c],
+    [(:b, 72, [1]), (:a, 60, [2]), (:b, 64, [3]), (:b, 55, [4, 6]), (:d, 72, [5])],
+  )
+  yard.trim_at_rest(:b)
+  expect yard.standing() == [(:a, 60, [2]), (:b, 72, [1, 3]), (:d, 72, [5])]
+  expect yard.waiting_numbers() == [7, 4, 6] and yard.crates_broken() == 3
+  expect yard.trims_used == 1 and yard.cars_pulled() == 2
+}
+
+test "a trim pulls nothing from a track with no stray, and everything if a stray is first" {
+  var yard = staged([:a, :a, :a, :b], [(:a, 66, [1]), (:a, 50, [2]), (:b, 60, [3]), (:b, 50, [4])])
+  yard.trim_at_rest(:a)
+  expect yard.standing() == [(:a, 72, [1, 2]), (:b, 60, [3]), (:b, 50, [4])]
+  expect yard.is_over() and yard.cars_pulled() == 0
+
+  yard.trim_at_rest(:b)
+  expect yard.standing() == [(:a, 72, [1, 2])] and yard.waiting_numbers() == [3, 4]
+  expect not yard.is_over() and yard.crates_broken() == 0
+}
+
+test "pulled cars are humped singly, and couple in the order of their latest trips" {
+  var yard = staged([:a, :b, :a, :a], [(:b, 72, [1, 2])])
+  yard.trim_at_rest(:b)
+  yard.finish()
+  expect yard.standing() == [(:a, 72, [3, 4, 1, 2])]
+  expect yard.contacts.map(contact => contact.car.number) == [1, 2, 3, 4, 1, 2]
+}
+
+test "a trim frees the switches and the hump of a yard that has backed up" {
+  var yard = Shift.night.deal(1)
+  yard.finish()
+  (waiting, on_track) = (yard.waiting_numbers(), numbers(yard.cuts[0]))
+  expect not waiting.is_empty() and yard.is_locked(:first) and yard.is_locked(:upper)
+
+  own = yard.cuts[0].cars.find_where(car => car.train != :a) else panic("there's no stray")
+  yard.trim_at_rest(:a)
+  expect yard.waiting_numbers() == waiting + on_track[own..]
+  expect yard.throw(:first) and yard.throw(:upper) and not yard.is_over()
 }
