@@ -100,6 +100,9 @@ pub data Report {
   crates_broken: Int,
   // The cars that are on the hump. At the end, there are some only if the yard is blocked.
   waiting: Size,
+  trims_used: Size,
+  // A car counts each time that it was pulled.
+  cars_pulled: Size,
 }
 
 pub fn Report.new(yard: Yard) -> Report {
@@ -126,6 +129,8 @@ pub fn Report.new(yard: Yard) -> Report {
   claim result.trains.size == 4
     and every track: Track { result.trains[Int(track)] == train_on(yard, track) }
   claim result.waiting == yard.lineup.size - yard.humped
+  claim result.trims_used == yard.trims_used
+  claim result.cars_pulled == yard.lineup.size - yard.cars.size
 
   // At the end, each car is in its own train, misrouted, stranded or waiting, and only one.
   claim if has_ended(yard) {
@@ -160,14 +165,18 @@ pub fn Report.new(yard: Yard) -> Report {
     }
   }
 
-  // A shift is only called faultless if every car is in its own train, and nothing was broken.
+  // A shift is only called faultless if every car is in its own train, nothing was broken and no
+  // trim was used.
   claim if result.is_faultless() {
     (every car in yard.cars { result.trains[Int(car.train)].coupled.has(car) })
+      and yard.trims_used == 0
       and every contact in yard.contacts { contact.closing_speed <= 4 * mph }
   }
 
-  // And it always is if every train is complete, and every contact was at a walking pace.
+  // And it always is if every train is complete with no trim, and every contact was at a walking
+  // pace.
   claim if (every track: Track { result.trains[Int(track)].is_complete() })
+      and yard.trims_used == 0
       and every contact in yard.contacts { contact.closing_speed <= 4 * mph } {
     result.is_faultless()
   }
@@ -229,11 +238,15 @@ pub fn Report.new(yard: Yard) -> Report {
     crashes: yard.contacts.filter(contact => contact.crates() > 0),
     crates_broken: yard.crates_broken(),
     waiting: yard.waiting().size,
+    trims_used: yard.trims_used,
+    cars_pulled: yard.cars_pulled(),
   }
 }
 
 pub fn Report.trains_completed(self) -> Size { @trains.count(train => train.is_complete()) }
 
-pub fn Report.is_faultless(self) -> Bool {
+pub fn Report.is_all_delivered_intact(self) -> Bool {
   @trains_completed() == @trains.size and @crates_broken == 0
 }
+
+pub fn Report.is_faultless(self) -> Bool { @is_all_delivered_intact() and @trims_used == 0 }

@@ -1,5 +1,6 @@
 import random
 import ./app { App }
+import ./contact { Contact }
 import ./cut { Cut, Speed, Weight }
 import ./layout { Junction }
 import ./player
@@ -72,6 +73,7 @@ fn words_on(screen: Str) -> Text {
 // Every word that the list should have before its verdict, in order.
 fn words_for(list: Report) -> Text {
   var words = "Trains completed: {list.trains.count(train => train.is_complete())} of 4"
+  words.add(" Trims used: {list.trims_used} Cars pulled: {list.cars_pulled}")
   for train in list.trains {
     own = train.coupled.count(car => car.train == train.track)
     words.add(if train.is_complete() { " ✓" } else { " ✗" })
@@ -90,9 +92,13 @@ fn words_for(list: Report) -> Text {
   for car in list.stranded { words.add(" #{car.number} {car.train.letter}") }
 
   words.add(" Crates broken: {list.crates_broken}")
-  for crash in list.crashes {
-    tenths = (crash.closing_speed + 99) / 100
-    words.add(" #{crash.car.number}: {(tenths - 31) / 10} at {tenths / 10}.{tenths % 10} mph")
+  for at, crash in list.crashes {
+    if list.crashes[..at].any(earlier => earlier.car == crash.car) { continue }
+    hits = list.crashes
+      .filter(each => each.car == crash.car)
+      .map(each => (each.closing_speed + 99) / 100)
+    (crates, tenths) = (hits.sum(hit => (hit - 31) / 10), hits.max() else 0)
+    words.add(" #{crash.car.number}: {crates} at {tenths / 10}.{tenths % 10} mph")
   }
 
   words
@@ -154,14 +160,20 @@ fn top_speed() -> Speed {
   top
 }
 
-// The worst mix leaves one row to spare. So this fails if a shift gets many more cars, or if a car
-// can reach 10 mph, which takes another column.
+// After four trips, the worst mix leaves no row to spare. So this fails if a shift gets more cars.
 test "there's room for every car to crash at top speed, and to be misrouted or stranded too" {
   closing_speed = top_speed()
+  trips = each(1..=4)
   most = Shift.all.map(shift => shift.car_count()).max() else panic("there are no shifts")
   cars =
     List.filled_by(most, at => Car { number: at + 1, train: Track.all[at % 4], weight: :heavy })
-  crashes = cars.map(car => Contact { car, closing_speed, line: :a, position: 0 })
+  crashes = List.filled_by(trips * most, at => Contact {
+    car: cars[at % most],
+    closing_speed,
+    line: :a,
+    position: 0,
+  })
+
   for strays in 0..=most {
     list = Report {
       trains: Track.all.map(track => Train { track, coupled: cars[..16], booked: 6 }),
@@ -170,8 +182,46 @@ test "there's room for every car to crash at top speed, and to be misrouted or s
       crashes,
       crates_broken: crashes.sum(crash => crash.crates()),
       waiting: 0,
+      trims_used: trips - 1,
+      cars_pulled: (trips - 1) * most,
     }
 
     expect_whole_list(screen_of(list), list)
   }
+}
+
+// Every train is complete after one trim, and these cars hit at these speeds.
+fn trimmed_list(hits: [(Int, Speed)]) -> Report {
+  crashes = hits.map(((number, closing_speed)) => Contact {
+    car: Car { number, train: :a, weight: :light },
+    closing_speed,
+    line: :a,
+    position: 0,
+  })
+
+  Report {
+    trains: Track.all.map(track => Train { track, coupled: [], booked: 0 }),
+    misrouted: [],
+    stranded: [],
+    crashes,
+    crates_broken: crashes.sum(crash => crash.crates()),
+    waiting: 0,
+    trims_used: 1,
+    cars_pulled: 2,
+  }
+}
+
+test "a car that broke crates on two trips is listed once, with its total and its hardest hit" {
+  (first, second) = each((6500, 4600), (4600, 6500))
+  screen = screen_of(trimmed_list([(7, first), (2, 5000), (7, second)]))
+  expect screen.contains("Crates broken: 5") and screen.count("#7") == 1
+  expect screen.contains("#7: 4 at 6.5 mph  #2: 1 at 5.0 mph")
+  expect not screen.contains("trim engine")
+}
+
+test "a shift that a trim saved isn't faultless, and the last line credits the trim engine" {
+  screen = screen_of(trimmed_list([]))
+  expect screen.contains("Trains completed: 4 of 4     Trims used: 1     Cars pulled: 2")
+  expect screen.lines()[21].contains("thanks to the trim engine")
+    and not screen.contains("faultless")
 }
