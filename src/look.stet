@@ -24,6 +24,13 @@ pub table brake_key(junction: Junction) -> Char {
   :lower => 'm'
 }
 
+pub table trim_key(track: Track) -> Char {
+  :a => 'a'
+  :b => 'b'
+  :c => 'c'
+  :d => 'd'
+}
+
 table color_of(track: Track) -> Color {
   :a => :numbered(208)
   :b => :numbered(39)

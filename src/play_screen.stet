@@ -5,10 +5,11 @@ import ./contact { Contact }
 import ./cut { Car, tick }
 import ./game { Game, News }
 import ./keys
-import ./layout { Junction }
+import ./layout { Junction, Track }
 import ./look
 import ./picture
 import ./report { Report }
+import ./trim { Refusal }
 
 pub fn show(game: Game) {
   score_line(game)
@@ -29,13 +30,18 @@ pub fn control(edit game: Game) {
     if keys.is_pressed(:char(look.switch_key(junction))) { game.throw(junction) }
     if keys.is_pressed(:char(look.brake_key(junction))) { game.squeeze(junction) }
   }
+
+  for track in Track.all {
+    if keys.is_pressed(:char(look.trim_key(track))) { game.call(track) }
+  }
 }
 
 fn score_line(game: Game) {
   score = Report.new(game.yard)
+  cars = game.yard.cars.size
   ui.styled_text([
     Run { text: " {game.shift.title} shift", style: look.bold },
-    Run { text: "   Cars {game.yard.humped}/{game.yard.cars.size}" },
+    Run { text: "   Cars {cars - score.waiting}/{cars}" },
     Run { text: "   Trains {score.trains_completed()}/{score.trains.size}" },
     faults("   Misrouted", score.misrouted.size),
     faults("   Crates broken", score.crates_broken),
@@ -59,7 +65,28 @@ fn radio_line(item: News) -> List<Run> {
         style: look.warning,
       },
     ]
+    :call_refused(reason) => [Run { text: refusal(reason), style: look.warning }]
+    :called(track) => [Run { text: "The hump has stopped for a trim on {track.town}." }]
+    :stayed_away(track) => [
+      Run { text: "{track.town} no longer needs trimming, so no trim was used." },
+    ]
+    :trimmed(track, shoved, pulled) => [Run { text: trimming(track, shoved, pulled) }]
   }
+}
+
+fn refusal(reason: Refusal) -> Text {
+  match reason {
+    :none_left => "No trims are left."
+    :busy => "The trim engine is already called or working."
+    :not_needed(track) => "{track.town} doesn't need trimming."
+  }
+}
+
+fn trimming(track: Track, shoved: Size, pulled: Size) -> Text {
+  var deeds = List<Text>()
+  if shoved > 0 { deeds.push("shoved {shoved.with_noun("car", "cars")} home") }
+  if pulled > 0 { deeds.push("pulled {pulled.with_noun("car", "cars")} back") }
+  "The trim engine {deeds.join(" and ")} on {track.town}."
 }
 
 fn about(car: Car, remark: Run) -> List<Run> {

@@ -43,7 +43,7 @@ fn too_small() {
 
 fn current_screen(edit app: App) {
   edit game = app.game else return title(edit app)
-  if game.yard.is_over() {
+  if game.is_over() {
     report_screen.show(game)
     return ways_out(edit app)
   }

@@ -270,3 +270,40 @@ test "no keys at any size make the view panic" (choices: List<u8>, columns: u8, 
     expect desk.screen().lines().size <= rows % 64
   }
 }
+
+test "each track's letter calls the trim engine, and the radio says why it won't come" {
+  (key, town) = each(("a", "Alder"), ("b", "Birch"), ("c", "Cedar"), ("d", "Dover"))
+  var desk = Desk.new()
+  before = desk.yard()
+  desk.press(key)
+  expect desk.screen().contains("{town} doesn't need trimming.")
+  desk.wait(tick)
+  expect desk.yard().pushed_to > before.pushed_to
+}
+
+// The first car of these is for Dover, and goes to Alder.
+fn Desk.with_seed_3() -> Desk {
+  var desk = Desk { ..Desk.at_title(), app: App { seed: 3 } }
+  desk.press("1")
+  desk
+}
+
+fn Desk.wait_for(edit self, text: Str) {
+  for _ in 0..5000 {
+    if @screen().contains(text) { return }
+    @wait(tick)
+  }
+
+  panic("it never showed {text}")
+}
+
+test "a capital calls the trim engine, and what it pulls leaves the count of cars" {
+  var desk = Desk.with_seed_3()
+  desk.wait_for("Cars 2/12")
+  desk.wait(1s)
+  desk.press("Ab")
+  expect desk.screen().contains("The hump has stopped for a trim on Alder.")
+  expect desk.screen().contains("The trim engine is already called or working.")
+  desk.wait_for("The trim engine pulled 2 cars back on Alder.")
+  expect desk.screen().contains("Cars 0/12   Trains 0/4   Misrouted 0   Crates broken 5")
+}

@@ -190,10 +190,11 @@ pub fn Yard.squeeze(edit self, junction: Junction) {
 
 // Moves everything on by one tick. Earlier cuts go first, so each rolls up to where the one ahead
 // of it is now.
-pub fn Yard.advance(edit self) {
+pub fn Yard.advance(edit self, is_hump_stopped: Bool = false) {
   claim never panics
   claim @switches == old @switches and @cars == old @cars and @lineup == old @lineup
   claim @trims_used == old @trims_used
+  claim if is_hump_stopped { @humped == old @humped and @pushed_to == old @pushed_to }
   claim every junction: Junction {
     grip_left(@brakes, junction) == max(grip_left(old @brakes, junction) - 1, 0)
   }
@@ -227,9 +228,13 @@ pub fn Yard.advance(edit self) {
       or after.speed == row_speed(after.cars, start, brakes)
   }
 
-  // Every tick brings the end of the shift nearer.
+  // Every tick brings the end of the shift nearer, unless all is still and the hump can't move.
   claim terminates
-  claim has_ended(old self) or 0 <= work_left(self) < work_left(old self)
+  claim if has_ended(old self) or (is_hump_stopped and is_still(start)) {
+    @cuts == start and @humped == old @humped and @pushed_to == old @pushed_to
+  } else {
+    0 <= work_left(self) < work_left(old self)
+  }
 
   // For each cut that has rolled, the index of the cut that it's in now, and its place in that.
   spec var into: List<Int> = []
@@ -293,7 +298,7 @@ pub fn Yard.advance(edit self) {
 
   // Without this step, the proof of the speeds is slow.
   prove start[..into.size] == start
-  @push()
+  if not is_hump_stopped { @push() }
   @brakes.advance()
 }
 
