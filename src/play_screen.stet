@@ -15,6 +15,7 @@ pub fn show(game: Game) {
   score_line(game)
   ui.canvas(height: :fixed(picture.rows), (edit frame) => {
     frame.put_frame(0, 0, picture.draw(game.yard))
+    frame.put_row(1, 0, trim_line(game))
   })
 
   ui.separator()
@@ -34,6 +35,8 @@ pub fn control(edit game: Game) {
   for track in Track.all {
     if keys.is_pressed(:char(look.trim_key(track))) { game.call(track) }
   }
+
+  if game.is_last_call() and keys.is_pressed(:enter, help: "end the shift") { game.end_last_call() }
 }
 
 fn score_line(game: Game) {
@@ -46,6 +49,20 @@ fn score_line(game: Game) {
     faults("   Misrouted", score.misrouted.size),
     faults("   Crates broken", score.crates_broken),
   ])
+}
+
+// This goes in the picture's top row, which is empty as far as the first track's engine.
+fn trim_line(game: Game) -> List<Run> {
+  var runs: List<Run> = [Run { text: "Trims left {trim.trims_left(game.yard)}   " }]
+  if game.is_last_call() {
+    seconds = (tick * game.countdown).ms().ceil_div(1000)
+    runs.push(Run {
+      text: "Last call for a trim: the shift ends in {seconds} s",
+      style: look.warning,
+    })
+  }
+
+  runs
 }
 
 fn faults(title: Str, count: Int) -> Run {

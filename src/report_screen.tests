@@ -111,7 +111,7 @@ fn expect_whole_list(screen: Str, list: Report) {
 // `throws` and `squeezes` are how many ticks in a hundred have a key of each kind.
 fn careless_night(seed: u64, throws: Int, squeezes: Int) -> Game {
   var game = Game.new(:night, seed), rng = random.new(seed)
-  while not game.yard.is_over() {
+  while not game.is_over() {
     junction = Junction.all[rng.below(3)]
     if rng.below(100) < squeezes { game.squeeze(junction) }
     if rng.below(100) < throws { game.throw(junction) }

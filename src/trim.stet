@@ -9,6 +9,9 @@ pub const trims_per_shift = 3
 // Three seconds.
 pub const working_ticks = 60
 
+// Ten seconds.
+pub const last_call_ticks = 200
+
 // Once it's called, it waits for every car to come to rest.
 pub type Engine = idle | called(Track) | working(track: Track, ticks_left: Size)
 
@@ -30,6 +33,12 @@ pub fn needs_trim(yard: Yard, track: Track) -> Bool {
 }
 
 pub fn trims_left(yard: Yard) -> Int { trims_per_shift - yard.trims_used }
+
+pub fn is_any_trim_possible(yard: Yard) -> Bool {
+  claim result == (yard.trims_used < 3 and any track: Track { has_fault_on(yard.cuts, track) })
+
+  trims_left(yard) > 0 and Track.all.any(track => needs_trim(yard, track))
+}
 
 // The first reason that a call to this track would be refused, if there is one.
 pub fn refusal(yard: Yard, engine: Engine, track: Track) -> Refusal? {

@@ -1,5 +1,7 @@
 // A Session runs the view with no terminal.
 import ./cut { tick }
+import ./forecast
+import ./game { Game }
 import ./layout { Switches }
 import ./look
 import ./player
@@ -20,7 +22,9 @@ fn Desk.new() -> Desk {
   desk
 }
 
-fn Desk.yard(self) -> Yard { @app.game?.yard else panic("no shift is being played") }
+fn Desk.game(self) -> Game { @app.game else panic("no shift is being played") }
+
+fn Desk.yard(self) -> Yard { @game().yard }
 
 fn Desk.screen(edit self) -> Text {
   edit app = @app
@@ -40,14 +44,14 @@ fn Desk.wait(edit self, time: Duration) {
 }
 
 // Presses the careful player's next key, if there is one, and waits until the one after.
-fn Desk.play_carefully(edit self) {
+fn Desk.play_carefully(edit self, ticks: Int = player.ticks_per_key) {
   match player.next_move(@yard()) {
     some(:throw(junction)) => @press("{look.switch_key(junction)}")
     some(:squeeze(junction)) => @press("{look.brake_key(junction)}")
     none => {}
   }
 
-  @wait(tick * player.ticks_per_key)
+  @wait(tick * ticks)
 }
 
 test "a car is let go every seven seconds on the day shift" {
@@ -193,7 +197,7 @@ test "a larger terminal has the same screen in its middle" {
 
 test "a whole shift can be won from the keyboard" {
   var desk = Desk.new()
-  while not desk.yard().is_over() { desk.play_carefully() }
+  while not desk.game().is_over() { desk.play_carefully() }
   expect desk.screen().contains("A faultless shift.")
   desk.press("q")
   expect desk.session.has_quit()
@@ -220,7 +224,7 @@ test "with Caps Lock on, Q pauses, and then R retries and T goes to the title" {
   expect desk.screen().contains("GENTLY DOWN THE HUMP")
 }
 
-type Screen = title | shift | pause | list | too_small
+type Screen = title | shift | pause | last_call | list | too_small
 
 fn Desk.showing(screen: Screen) -> Desk {
   var desk = if screen is :title { Desk.at_title() } else { Desk.new() }
@@ -228,9 +232,10 @@ fn Desk.showing(screen: Screen) -> Desk {
     :title => {}
     :shift => desk.wait(tick)
     :pause => desk.press(" ")
-    :list => {
+    :last_call | :list => {
       edit game = desk.app.game else panic("no shift is being played")
-      while not game.yard.is_over() { game.advance() }
+      while not game.is_last_call() { game.advance() }
+      if screen is :list { game.end_last_call() }
     }
     :too_small => desk.session.resize((60, 20))
   }
@@ -254,7 +259,7 @@ test "on every screen, each capital does exactly what its small letter does" {
 test "a whole shift in capitals ends with the same list as in small letters" {
   lists = [false, true].map(has_caps_lock => {
     var desk = Desk { ..Desk.new(), has_caps_lock }
-    while not desk.yard().is_over() { desk.play_carefully() }
+    while not desk.game().is_over() { desk.play_carefully() }
     desk.screen()
   })
 
@@ -306,4 +311,155 @@ test "a capital calls the trim engine, and what it pulls leaves the count of car
   expect desk.screen().contains("The trim engine is already called or working.")
   desk.wait_for("The trim engine pulled 2 cars back on Alder.")
   expect desk.screen().contains("Cars 0/12   Trains 0/4   Misrouted 0   Crates broken 5")
+}
+
+// Plays a day shift whose last car is for Cedar, without a fault until that car is let go.
+fn Desk.before_last_car() -> Desk {
+  var seed: u64 = 0
+  while Shift.day.deal(seed).cars[11].train != :c { seed += 1 }
+  var desk = Desk { ..Desk.at_title(), app: App { seed } }
+  desk.press("1")
+  while not desk.yard().waiting().is_empty() { desk.play_carefully() }
+  desk
+}
+
+// It stops on the tick that the countdown begins.
+fn Desk.with_last_car_stranded() -> Desk {
+  var desk = Desk.before_last_car()
+  while desk.yard().cuts.last()?.line != :lower { desk.play_carefully() }
+  while not desk.yard().is_over() {
+    if desk.yard().cuts.last()?.line != :c { desk.play_carefully(ticks: 0) }
+    if forecast.arrivals(desk.yard()).last() is some(some(:gentle(_))) { desk.press("m") }
+    desk.wait(tick)
+  }
+
+  desk
+}
+
+// The list comes after exactly this long. Returns it.
+fn Desk.list_after(edit self, time: Duration) -> Text {
+  @wait(time - tick)
+  expect not @screen().contains("End of the")
+  @wait(tick)
+  expect @screen().contains("End of the")
+  @screen()
+}
+
+test "a last call counts down ten seconds, which a refused call doesn't put off, and Enter cuts short" {
+  var desk = Desk.with_last_car_stranded()
+  var refused = copy desk, hurried = copy desk
+  expect desk.screen().contains("Last call for a trim: the shift ends in 10 s")
+  expect desk.screen().lines()[23].contains("end the shift")
+  list = desk.list_after(10s)
+  expect list.contains("3 of 4") and list.contains("Cars stranded: 1") and list.contains("#12 C")
+
+  refused.wait(4s)
+  refused.press("a")
+  expect refused.screen().contains("Alder doesn't need") and refused.screen().contains("in 6 s")
+  expect refused.list_after(6s) == list
+
+  hurried.press("\r")
+  expect hurried.screen() == list
+}
+
+test "a call in the countdown saves the shift, three seconds later" {
+  var desk = Desk.with_last_car_stranded()
+  desk.wait(each(0s, 9950ms))
+  desk.press("c\r")
+  expect not desk.screen().contains("Last call")
+  list = desk.list_after(3s)
+  expect list.contains("4 of 4     Trims used: 1     Cars pulled: 0")
+  expect list.contains("Cars stranded: 0") and list.contains("thanks to the trim engine")
+}
+
+test "whatever stops the clock stops the countdown and the engine" {
+  start = Desk.with_last_car_stranded()
+  for (key, time) in [("", 10s), ("c", 3s)] {
+    var paused = copy start
+    paused.press(key)
+    paused.wait(1s)
+    var shrunk = copy paused
+
+    paused.press(" \rc")
+    paused.wait(60s)
+    paused.press(" ")
+    _ = paused.list_after(time - 1s)
+
+    shrunk.session.resize((79, 24))
+    shrunk.press("\rc")
+    shrunk.wait(60s)
+    shrunk.session.resize((80, 24))
+    _ = shrunk.screen()
+    _ = shrunk.list_after(time - 1s)
+  }
+}
+
+test "there's no last call if no track needs a trim" {
+  var desk = Desk.before_last_car()
+  while not desk.yard().is_over() { desk.play_carefully(ticks: 1) }
+  expect desk.screen().contains("A faultless shift.")
+}
+
+test "Enter does nothing outside a last call" {
+  screen = each(Screen.all)
+  var desk = Desk.showing(screen)
+  before = desk.app
+  desk.press("\r")
+  expect (desk.app == before) == (screen != :last_call)
+}
+
+// Runs the game without drawing each tick, until the yard has come to a stop.
+fn Desk.skip_to_the_end(edit self) {
+  edit game = @app.game else panic("no shift is being played")
+  while not game.yard.is_over() { game.advance() }
+}
+
+test "the same cars can be pulled three times, and then there's no last call" {
+  var desk = Desk.with_seed_3()
+  fresh = desk.game()
+  for trims in 0..3 {
+    desk.skip_to_the_end()
+    expect desk.yard().cuts
+        .map(cut => cut.cars.map(car => "{car.train.letter}{car.number}").join(" "))
+      == ["D1 B2 A3 A4 B5 B6 D7 D8 A9 C10 C11 C12"]
+    expect desk.screen()
+      .contains("12/12   Trains 0/4   Misrouted 9   Crates broken {53 * (trims + 1)}")
+    expect desk.screen()
+      .contains("Trims left {3 - trims}   Last call for a trim: the shift ends in 10 s")
+
+    desk.wait(2s)
+    desk.press("a")
+    desk.wait(3s)
+    expect desk.yard().cuts.is_empty()
+    expect desk.screen()
+      .contains(" 0/12   Trains 0/4   Misrouted 0   Crates broken {53 * (trims + 1)}")
+  }
+
+  desk.skip_to_the_end()
+  list = desk.screen()
+  expect list.contains("0 of 4     Trims used: 3     Cars pulled: 36")
+  expect list.contains("Cars misrouted: 9") and list.contains("Crates broken: 212")
+  for number in 1..=12 { expect list.count("#{number}: ") == 1 }
+
+  desk.press("r")
+  expect desk.game() == fresh
+  expect desk.screen().contains("Trims left 3") and desk.screen().contains("Crates broken 0")
+}
+
+test "a yard that has backed up to the hump gets a last call, and a trim sets it going again" {
+  var desk = Desk.at_title()
+  desk.press("3")
+  desk.skip_to_the_end()
+  expect desk.screen().contains("Last call") and desk.screen().contains("Cars 16/24")
+
+  var ignored = copy desk
+  expect ignored.list_after(10s)
+    .contains("The yard backed up to the hump, with 8 cars still to go.")
+
+  desk.press("a")
+  desk.wait(3s)
+  desk.press("sw")
+  expect desk.yard().switches == Switches { first: :down, upper: :down }
+  desk.wait(5s)
+  expect desk.yard().cuts.last()?.cars == [desk.yard().cars[16]]
 }
