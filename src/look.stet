@@ -52,6 +52,13 @@ pub fn car(shown: Car) -> Run {
   Run { text: "[{shown.train.letter}{load(shown.weight)}]", style: paint(shown.train) }
 }
 
+// Stands at both ends of a car that the trim engine will pull.
+pub const pull_mark = "«"
+
+pub fn car_to_pull(shown: Car) -> Run {
+  Run { ..car(shown), text: "{pull_mark}{shown.train.letter}{load(shown.weight)}{pull_mark}" }
+}
+
 // In miles an hour. It's rounded up, so a speed that breaks a crate never reads as 4.0.
 pub fn speed(shown: Speed) -> Text {
   tenths = shown.ceil_div(mph / 10)

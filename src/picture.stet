@@ -7,6 +7,7 @@ import ./layout { Junction, Line, Side, Track, car_length, cell, leads_to, track
 import ./look
 import ./marks { Mark, Placed }
 import ./report
+import ./trim { Engine }
 import ./yard { Yard }
 
 pub const columns = 80
@@ -16,15 +17,18 @@ const lead_row = 8
 const hump_top = 9  // The last column before the rails fall away.
 const hump_height = 2
 const cars_previewed = 4
+const trim_engine_width = 6
 
 const rising_rail = "\u{2571}"
 const falling_rail = "\u{2572}"
+
+pub const cross = Run { text: "✗", style: look.bad }
 
 const live_rail = Style { bold: true }
 const idle_rail = Style { color: :numbered(240) }
 const grass = Style { color: :green, dim: true }
 
-pub fn draw(yard: Yard) -> Frame {
+pub fn draw(yard: Yard, engine: Engine = :idle) -> Frame {
   var frame = Frame.new((columns, rows))
   draw_rails(edit frame, yard)
   for junction in Junction.all {
@@ -36,6 +40,9 @@ pub fn draw(yard: Yard) -> Frame {
   draw_broken_crates(edit frame, yard.contacts)
   draw_waiting(edit frame, yard)
   draw_cuts(edit frame, yard.cuts, forecast.arrivals(yard))
+  for track in Track.all { draw_trim_key(edit frame, yard, track, engine) }
+  if engine.track() is some(track) { mark_cars_to_pull(edit frame, yard, track) }
+  if engine is :working(track, _) { draw_trim_engine(edit frame, yard, track) }
   frame
 }
 
@@ -122,6 +129,46 @@ fn draw_engine(edit frame: Frame, train: report.Train) {
   }
 }
 
+// No car, tag or crate is ever drawn at the far end of this row, which is above the track's engine.
+fn trim_key_row(track: Track) -> Int { row_at(track.line, track_end / cell) - 2 }
+
+// It lights up at the track that the trim engine is called to.
+fn draw_trim_key(edit frame: Frame, yard: Yard, track: Track, engine: Engine) {
+  if trim.trims_left(yard) <= 0 or not trim.needs_trim(yard, track) { return }
+  is_called = engine.track() == track
+  label = "{look.trim_key(track)} {if is_called { "TRIM" } else { "trim" }}"
+  frame.put(track_end / cell, trim_key_row(track), label, Style {
+    ..look.warning,
+    reverse: is_called,
+  })
+}
+
+fn mark_cars_to_pull(edit frame: Frame, yard: Yard, track: Track) {
+  (_, pulled) = yard.plan_trim(track)
+  for cut in yard.cuts {
+    for place, car in cut.cars {
+      (column, row) = car_cell(cut.line, cut.nose_of(place))
+      if pulled.has(car) { frame.put_row(column, row, [look.car_to_pull(car)]) }
+    }
+  }
+}
+
+// It stands behind the last car. If that would put it on the switch or beyond, where it could hide
+// another track's cars, it stands beside the track's key.
+fn draw_trim_engine(edit frame: Frame, yard: Yard, track: Track) {
+  last = yard.cuts.last_where(cut => cut.line == track.line) else panic("it only works on cars")
+  behind = last.tail() / cell - trim_engine_width
+  (column, row) = if behind * cell >= Junction.upper.switch_at + layout.switch_length {
+    (behind, row_at(track.line, behind))
+  } else {
+    (track_end / cell - trim_engine_width - 1, trim_key_row(track))
+  }
+
+  frame.put(column, row, "▟", look.warning)
+  frame.append("TRIM", Style { ..look.warning, reverse: true })
+  frame.append("▙", look.warning)
+}
+
 // They stay beside the track where they fell, in the first space below it that's free of rails and
 // labels.
 fn draw_broken_crates(edit frame: Frame, contacts: [Contact]) {
@@ -187,7 +234,6 @@ fn marks_above(cut: Cut, place: Size, column: Int, arrival: Arrival?) -> List<Ma
   }
 
   if report.fate(cut, cut.cars[place]) is :misrouted {
-    cross = Run { text: "✗", style: look.bad }
     above.push(Mark { kind: :cross, run: cross, car: column, usual: end + 1 })
   }
 

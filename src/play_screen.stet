@@ -14,7 +14,7 @@ import ./trim { Refusal }
 pub fn show(game: Game) {
   score_line(game)
   ui.canvas(height: :fixed(picture.rows), (edit frame) => {
-    frame.put_frame(0, 0, picture.draw(game.yard))
+    frame.put_frame(0, 0, picture.draw(game.yard, game.engine))
     frame.put_row(1, 0, trim_line(game))
   })
 
@@ -51,18 +51,25 @@ fn score_line(game: Game) {
   ])
 }
 
-// This goes in the picture's top row, which is empty as far as the first track's engine.
+// This goes in the picture's top row, which is empty until near its end.
 fn trim_line(game: Game) -> List<Run> {
-  var runs: List<Run> = [Run { text: "Trims left {trim.trims_left(game.yard)}   " }]
+  [
+    Run { text: "Trims left {trim.trims_left(game.yard)}   " },
+    Run { text: trim_status(game), style: look.warning },
+  ]
+}
+
+fn trim_status(game: Game) -> Text {
   if game.is_last_call() {
     seconds = (tick * game.countdown).ms().ceil_div(1000)
-    runs.push(Run {
-      text: "Last call for a trim: the shift ends in {seconds} s",
-      style: look.warning,
-    })
+    return "Last call for a trim: the shift ends in {seconds} s"
   }
 
-  runs
+  track = game.engine.track() else return ""
+  doing = if game.engine is :called(_) { "called to" } else { "working on" }
+  (_, pulled) = game.yard.plan_trim(track)
+  "Trim engine {doing} {track.town}"
+    + if pulled.is_empty() { "" } else { ", to pull {look.pull_mark} cars" }
 }
 
 fn faults(title: Str, count: Int) -> Run {

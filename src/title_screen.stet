@@ -7,9 +7,11 @@ import ./layout { Junction, Track }
 import ./look
 import ./picture
 import ./shift { Shift }
+import ./trim
 
 pub fn show() {
-  ui.column(height: :fill, gap: 1, padding: (3, 1), () => {
+  ui.label("")
+  ui.column(height: :fill, gap: 1, padding: (3, 0), () => {
     ui.styled_text([Run { text: "GENTLY DOWN THE HUMP   ", style: look.bold }] + sample_train())
     ui.text(
       "Freight cars are pushed over the hump, and roll free. Send each to the "
@@ -22,6 +24,15 @@ pub fn show() {
         junction => look.brake_key(junction),
         "squeeze a brake for a moment: tap, again and again if need be",
       )
+      keys = Track.all.map(track => "{look.trim_key(track)}").join(" ")
+      legend(
+        Run { text: keys, style: look.warning },
+        "call the trim engine to that track, up to {trim.trims_per_shift} times a shift",
+      )
+      legend(
+        Run { text: "Enter", style: look.warning },
+        "end the shift during the last call for a trim",
+      )
     })
 
     ui.column(() => {
@@ -29,6 +40,8 @@ pub fn show() {
       legend(picture.tag(:hard(7200)), "too fast, and crates will break")
       legend(picture.tag(:gentle(3100)), "just right, so leave it be")
       legend(picture.tag(:short), "too slow to reach its train")
+      legend(picture.tag(none), "stranded: the trim engine can shove it home")
+      legend(picture.cross, "misrouted: a trim pulls it, and all behind it, back to the hump")
       ui.label("Heavy cars ≡ need more braking than light ones -, and tracks fill up.")
     })
 

@@ -15,6 +15,13 @@ pub const last_call_ticks = 200
 // Once it's called, it waits for every car to come to rest.
 pub type Engine = idle | called(Track) | working(track: Track, ticks_left: Size)
 
+pub fn Engine.track(self) -> Track? {
+  match self {
+    :idle => none
+    :called(track) | :working(track, _) => track
+  }
+}
+
 pub type Refusal = none_left | busy | not_needed(Track)
 
 // The track has a stranded car, or a stray, rolling or not.

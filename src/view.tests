@@ -463,3 +463,33 @@ test "a yard that has backed up to the hump gets a last call, and a trim sets it
   desk.wait(5s)
   expect desk.yard().cuts.last()?.cars == [desk.yard().cars[16]]
 }
+
+test "the title explains the trim engine's keys, a stuck car and a cross" {
+  var desk = Desk.at_title()
+  for text in [
+    "a b c d call the trim engine",
+    "Enter   end",
+    "stuck   stranded",
+    "✗       misrouted",
+  ] {
+    expect desk.screen().contains(text)
+  }
+}
+
+test "the screen follows the trim engine from its call until it has gone" {
+  var desk = Desk.with_seed_3()
+  desk.wait_for("Cars 2/12")
+  desk.wait(1s)
+  expect desk.screen().lines()[1].words().list().join(" ") == "Trims left 3 a trim"
+
+  desk.press("a")
+  expect desk.screen().contains("Trims left 3   Trim engine called to Alder, to pull « cars")
+  expect desk.screen().contains("a TRIM") and desk.screen().contains("«D-«")
+  expect not desk.screen().contains("▟TRIM▙")
+
+  desk.wait_for("Trim engine working on Alder")
+  expect desk.screen().contains("━▟TRIM▙«B=««D-« Alder")
+  desk.wait(3s)
+  expect desk.screen().lines()[1].trim() == "Trims left 2"
+  expect not desk.screen().contains("TRIM") and not desk.screen().contains("«")
+}
