@@ -169,16 +169,59 @@ fn draw_trim_engine(edit frame: Frame, yard: Yard, track: Track) {
   frame.append("▙", look.warning)
 }
 
+// Broken crates that are shown by one mark. One of a single digit begins at `column`, and a longer
+// one may reach out to either side of that.
+data Spill { line: Line, column: Int, crates: Int }
+
+fn Spill.mark(self) -> Text { "*{@crates}" }
+
+fn Spill.reach(self) -> Int { @mark().size - 2 }
+
+fn Spill.may_overlap(self, other: Spill) -> Bool {
+  @line == other.line and (@column - other.column).abs() < 2 + @reach() + other.reach()
+}
+
+// Cars often crash on the same spot after a trim, so marks that would cover each other are added
+// up.
+fn spills_from(contacts: [Contact]) -> List<Spill> {
+  var spills = List<Spill>()
+  for contact in contacts.filter(each => each.crates() > 0) {
+    var spill = Spill {
+      line: contact.line,
+      column: contact.position / cell - 2,
+      crates: contact.crates(),
+    }
+
+    while spills.find_where(other => other.may_overlap(spill)) is some(at) {
+      earlier = spills.remove(at)
+      spill = Spill { ..earlier, crates: earlier.crates + spill.crates }
+    }
+
+    spills.push(spill)
+  }
+
+  spills
+}
+
 // They stay beside the track where they fell, in the first space below it that's free of rails and
 // labels.
 fn draw_broken_crates(edit frame: Frame, contacts: [Contact]) {
   drawn = frame.text().lines().map(row => row.pad_end(columns).char_list())
-  for contact in contacts.filter(each => each.crates() > 0) {
-    mark = "*{contact.crates()}"
-    column = contact.position / cell - mark.size
-    var row = row_at(contact.line, column) + 1
-    while drawn[row][column..column + mark.size].any(char => char != ' ') { row += 1 }
-    frame.put(column, row, mark, look.bad)
+  for spill in spills_from(contacts) {
+    (column, row) = space_for(spill, drawn)
+    frame.put(column, row, spill.mark(), look.bad)
+  }
+}
+
+fn space_for(spill: Spill, drawn: [List<Char>]) -> (Int, Int) {
+  var row = row_at(spill.line, spill.column)
+  loop {
+    row += 1
+    for column in spill.column - spill.reach()..=spill.column {
+      if drawn[row][column..column + spill.mark().size].all(char => char == ' ') {
+        return (column, row)
+      }
+    }
   }
 }
 

@@ -102,26 +102,47 @@ test "a crash anywhere is marked close by, and covers nothing" {
   }
 
   line = each(Track.all).line
+
+  // A mark may reach a column farther to the right for each extra digit. One of three digits
+  // is too wide for the wedge of a switch, and there it goes below the other branch.
+  (crashes, reach, max_rows) = each((1, 0, 3), (4, 1, 3), (40, 2, 5))
   bare = cells_of(draw(yard))
   for column in 10..=72 {
     car = Car { number: 1, train: :a, weight: :light }
     var frame = draw(yard)
-    draw_broken_crates(edit frame, [
-      Contact { car, closing_speed: 7000, line, position: column * cell },
-    ])
+    crash = Contact { car, closing_speed: 7000, line, position: column * cell }
+    draw_broken_crates(edit frame, List.filled(crashes, crash))
 
     var added = ""
     for row, chars in cells_of(frame) {
       for at, char in chars {
         if char == bare[row][at] { continue }
         expect bare[row][at] == ' '
-        expect column - 4 <= at < column and (row - row_at(line, at)).abs() <= 3
+        expect column - 4 <= at < column + reach
+
+        // This is from the crash itself, since a track slopes away from the ends of a long mark.
+        expect (row - row_at(line, at.clamp(column - 2, column - 1))).abs() <= max_rows
         added.push_char(char)
       }
     }
 
-    expect added == "*3"
+    expect added == "*{3 * crashes}"
   }
+}
+
+test "marks for crates that would cover each other are added up, and others stay apart" {
+  car = Car { number: 1, train: :a, weight: :light }
+  crashes = [72, 68, 72, 60, 59, 50, 48, 50].map(column => Contact {
+    car,
+    closing_speed: 9000,
+    line: :a,
+    position: column * cell,
+  })
+
+  var frame = draw(one_car(:a, :light))
+  draw_broken_crates(edit frame, crashes)
+  expect frame.text().lines()[3].words().filter(word => word.starts_with("*"))
+    == ["*15", "*10", "*5", "*10"]
 }
 
 // Cars for these trains, of which the first begins at this column.
