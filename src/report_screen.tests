@@ -109,12 +109,13 @@ fn expect_whole_list(screen: Str, list: Report) {
 }
 
 // `throws` and `squeezes` are how many ticks in a hundred have a key of each kind.
-fn careless_night(seed: u64, throws: Int, squeezes: Int) -> Game {
+fn careless_night(seed: u64, throws: Int, squeezes: Int, uses_trims: Bool = false) -> Game {
   var game = Game.new(:night, seed), rng = random.new(seed)
   while not game.is_over() {
     junction = Junction.all[rng.below(3)]
     if rng.below(100) < squeezes { game.squeeze(junction) }
     if rng.below(100) < throws { game.throw(junction) }
+    if uses_trims and game.is_last_call() { game.call(Track.all[rng.below(4)]) }
     game.advance()
   }
 
@@ -141,6 +142,11 @@ test "a night with strays, stranded cars and crashes together is listed in full"
 
 test "any careless night is listed in full" (seed: u64, throws: u8, squeezes: u8) {
   game = careless_night(seed, throws % 21, squeezes % 8)
+  expect_whole_list(smallest_screen(game), Report.new(game.yard))
+}
+
+test "any careless night with trims is listed in full" (seed: u64, throws: u8, squeezes: u8) {
+  game = careless_night(seed, throws % 21, squeezes % 8, uses_trims: true)
   expect_whole_list(smallest_screen(game), Report.new(game.yard))
 }
 

@@ -2,7 +2,8 @@
 // The inspector follows single cars, from the spec's words, and calls none of the yard's rules.
 import random
 import ./cut { Car, Speed }
-import ./layout { Junction, Line, Side, cell }
+import ./game { Game }
+import ./layout { Junction, Line, Side, Track, cell }
 import ./report { Report }
 import ./shift { Shift }
 import ./yard { Yard }
@@ -24,13 +25,28 @@ data Watched {
 
 type Inspector {
   hump_speed: Int,
+  // The cars in the yard, in the order of their latest trips.
   cars: List<Watched> = [],
+  waiting: List<Car>,
   // Each car that has run into something, and the difference in speed.
   hits: List<(Car, Speed)> = [],
   ticks: Int = 0,
   // The tick at which each junction's brake lets go.
   releases: [Int; 3] = [0; 3],
+  // The track that the trim engine is called to, and the ticks that it has worked there.
+  called_to: Track? = none,
+  ticks_worked: Int = 0,
+  // How long the shift has only been waiting for a last call.
+  ticks_idle: Int = 0,
+  trims: Int = 0,
+  pulled: List<Car> = [],
 }
+
+fn Inspector.place_of(self, number: Int) -> Size {
+  @cars.find_where(each => each.car.number == number) else panic("car {number} isn't in the yard")
+}
+
+fn Inspector.numbered(self, number: Int) -> read Watched { @cars[@place_of(number)] }
 
 fn switch_position(turns_before: Int) -> Int {
   if turns_before == 0 { 22 * cell } else { 37 * cell }
@@ -74,10 +90,14 @@ fn Inspector.has_car_on(self, junction: Junction) -> Bool {
 
 fn Inspector.note_squeeze(edit self, junction: Junction) { @releases[Int(junction)] = @ticks + 5 }
 
-fn Inspector.force_on(self, watched: Watched) -> Int {
+fn unbraked_force_on(watched: Watched) -> Int {
   middle = watched.nose - car_length / 2
   slope = if middle < 12 * cell { 230 } else if middle < 42 * cell { 32 } else { 0 }
-  force = watched.car.weight.tons * (slope - watched.car.weight.drag)
+  watched.car.weight.tons * (slope - watched.car.weight.drag)
+}
+
+fn Inspector.force_on(self, watched: Watched) -> Int {
+  force = unbraked_force_on(watched)
   for made, brake_at in [13 * cell, 28 * cell] {
     if watched.nose <= brake_at or watched.nose - car_length >= brake_at + 7 * cell { continue }
     if @ticks < @releases[Int(switch_after(watched.turns[..made]))] { return force - 6400 }
@@ -97,27 +117,26 @@ fn Inspector.set_speed(edit self, leader: Int, speed: Int) {
 }
 
 fn Inspector.gather_speed(edit self) {
-  for leader in 1..=@cars.size {
-    if @cars[leader - 1].coupled_to is not none { continue }
+  for leader in @cars.filter(each => each.coupled_to is none).map(each => each.car.number) {
     force = @cars.sum(each => if each.leader == leader { @force_on(each) } else { 0 })
     gain = force / @tons_led_by(leader)
-    @set_speed(leader, max(@cars[leader - 1].speed + if gain == 0 { -1 } else { gain }, 0))
+    @set_speed(leader, max(@numbered(leader).speed + if gain == 0 { -1 } else { gain }, 0))
   }
 }
 
 // The car with this number has just been coupled to what's ahead of it.
 fn Inspector.note_hit(edit self, number: Int, coupled_to: Int) {
-  speed = @cars[number - 1].speed
-  speed_ahead = if coupled_to == 0 { 0 } else { @cars[coupled_to - 1].speed }
-  @hits.push((@cars[number - 1].car, (speed - speed_ahead).abs()))
+  speed = @numbered(number).speed
+  speed_ahead = if coupled_to == 0 { 0 } else { @numbered(coupled_to).speed }
+  @hits.push((@numbered(number).car, (speed - speed_ahead).abs()))
 
-  leader = if coupled_to == 0 { number } else { @cars[coupled_to - 1].leader }
+  leader = if coupled_to == 0 { number } else { @numbered(coupled_to).leader }
   momentum = @tons_led_by(leader) * speed_ahead + @tons_led_by(number) * speed
   for edit each in @cars {
     if each.leader == number { each.leader = leader }
   }
 
-  is_held = @cars[leader - 1].coupled_to == 0
+  is_held = @numbered(leader).coupled_to == 0
   @set_speed(leader, if is_held { 0 } else { momentum / @tons_led_by(leader) })
 }
 
@@ -131,12 +150,14 @@ fn Inspector.watch(edit self, yard: Yard) {
     var ahead: Int? = if cut.nose == engine_at { 0 } else { none }
     for place, car in cut.cars {
       nose = cut.nose - place * car_length
-      is_new = car.number > @cars.size
+      is_new = not @cars.any(each => each.car == car)
       if is_new {
+        expect @waiting.remove(0) == car
         @cars.push(Watched { car, nose, speed: @hump_speed, leader: car.number })
       }
 
-      edit watched = @cars[car.number - 1]
+      at = @place_of(car.number)
+      edit watched = @cars[at]
       expect watched.car == car and watched.nose <= nose <= engine_at
 
       // It goes as far as its speed takes it, or less if its cut has just met something.
@@ -160,15 +181,18 @@ fn Inspector.watch(edit self, yard: Yard) {
       seen += 1
     }
 
-    leader = @cars[cut.cars[0].number - 1]
+    leader = @numbered(cut.cars[0].number)
     expect cut.line == line_after(leader.turns)
-    expect cut.cars.all(car => share_rails(leader, @cars[car.number - 1]))
+    expect cut.cars.all(car => share_rails(leader, @numbered(car.number)))
   }
 
-  expect seen == @cars.size and seen == yard.humped
+  expect seen == @cars.size and yard.waiting() == @waiting and seen + @pulled.size == yard.humped
   @check_spacing()
 
-  for (number, coupled_to) in couplings.sorted() { @note_hit(number, coupled_to) }
+  for (number, coupled_to) in couplings.sorted_by(((behind, _)) => @place_of(behind)) {
+    @note_hit(number, coupled_to)
+  }
+
   expect yard.contacts.map(contact => (contact.car, contact.closing_speed)) == @hits
 }
 
@@ -183,7 +207,7 @@ fn Inspector.check_spacing(self) {
   }
 }
 
-fn Inspector.leader_of(self, watched: Watched) -> Watched { @cars[watched.leader - 1] }
+fn Inspector.leader_of(self, watched: Watched) -> Watched { @numbered(watched.leader) }
 
 fn Inspector.engine_of(self, watched: Watched) -> Line? {
   leader = @leader_of(watched)
@@ -209,10 +233,12 @@ fn Inspector.check_report(self, yard: Yard) {
     expect list.misrouted.any(stray => stray.car == watched.car) == is_astray
     expect list.stranded.has(watched.car) == (not is_astray and @engine_of(watched) is none)
     contacts = yard.contacts.count(contact => contact.car == watched.car)
-    expect contacts == if watched.coupled_to is none { 0 } else { 1 }
+    expect contacts
+      == @pulled.count(car => car == watched.car) + if watched.coupled_to is none { 0 } else { 1 }
   }
 
   expect list.waiting == yard.cars.size - @cars.size
+  expect list.trims_used == @trims and list.cars_pulled == @pulled.size
   crashes = @hits.filter(((_, speed)) => speed > 4000)
   expect list.crashes.map(crash => (crash.car, crash.closing_speed)) == crashes
   expect list.crates_broken == crashes.sum(((_, speed)) => (speed - 3001) / 1000)
@@ -226,7 +252,7 @@ type Rate = Int where 0 <= it <= 40
 // and two minutes more.
 fn play_at_random(shift: Shift, seed: u64, throws: Rate, squeezes: Rate) {
   var yard = shift.deal(seed), rng = random.new(seed), ticks = 0
-  var inspector = Inspector { hump_speed: car_length / shift.headway }
+  var inspector = Inspector { hump_speed: car_length / shift.headway, waiting: yard.cars }
   busy_ticks = (shift.car_count() + 2) * shift.headway
   while not yard.is_over() {
     expect ticks < 2 * busy_ticks + 2400
@@ -260,4 +286,132 @@ test "the rules hold through a day shift, whatever is pressed" (
   squeezes: Rate,
 ) {
   play_at_random(:day, seed, throws, squeezes)
+}
+
+// The car has stopped, and the slope wouldn't start it again.
+fn Inspector.is_at_rest(self, watched: Watched) -> Bool {
+  if watched.speed > 0 { return false }
+  force = @cars.sum(each => if each.leader == watched.leader { unbraked_force_on(each) } else { 0 })
+  @engine_of(watched) is not none or force < @tons_led_by(watched.leader)
+}
+
+fn Inspector.is_all_at_rest(self) -> Bool { @cars.all(each => @is_at_rest(each)) }
+
+fn Inspector.cars_on(self, track: Track) -> List<Watched> {
+  @cars.filter(each => line_after(@leader_of(each).turns) == track.line)
+}
+
+fn Inspector.needs_trim(self, track: Track) -> Bool {
+  @cars_on(track)
+    .any(each => each.car.train != track or (@is_at_rest(each) and @engine_of(each) is none))
+}
+
+fn Inspector.note_call(edit self, track: Track) {
+  if @trims == 3 or @called_to is not none or not @needs_trim(track) { return }
+  (@called_to, @ticks_worked, @ticks_idle) = (track, 0, 0)
+}
+
+// Each car that had nothing coupled ahead of it is met at no speed.
+fn Inspector.trim(edit self, track: Track) {
+  row = @cars_on(track)
+  var has_met_stray = false
+  for place, watched in row {
+    if watched.coupled_to is none { @hits.push((watched.car, 0)) }
+    at = @place_of(watched.car.number)
+    has_met_stray = has_met_stray or watched.car.train != track
+    if has_met_stray {
+      @cars.remove(at)
+      @waiting.push(watched.car)
+      @pulled.push(watched.car)
+    } else {
+      @cars[at] = Watched {
+        ..watched,
+        nose: engine_at - place * car_length,
+        leader: row[0].car.number,
+        turns: row[0].turns,
+        coupled_to: if place == 0 { 0 } else { row[place - 1].car.number },
+      }
+    }
+  }
+
+  @trims += 1
+  @called_to = none
+}
+
+// Follows the trim engine, the hump and the last call through a tick, as well as the cars.
+fn Inspector.advance(edit self, edit game: Game) {
+  hump = (game.yard.humped, game.yard.pushed_to)
+  was_stopped = @called_to is not none
+  if not was_stopped and game.yard.is_over() { @ticks_idle += 1 }
+  if @called_to is some(track) and @is_all_at_rest() {
+    @ticks_worked += 1
+    if @ticks_worked == 60 { @trim(track) }
+  }
+
+  game.advance()
+  @watch(game.yard)
+  if was_stopped { expect (game.yard.humped, game.yard.pushed_to) == hump }
+  if @called_to is some(track) and @is_all_at_rest() and not @needs_trim(track) {
+    @called_to = none
+  }
+
+  expect game.engine.track() == @called_to
+  expect (game.engine is :working(_, _)) == (@called_to is not none and @is_all_at_rest())
+  could_end = @called_to is none and game.yard.is_over()
+  expect game.is_over()
+    == (could_end
+      and (@ticks_idle == 200 or @trims == 3 or not Track.all.any(track => @needs_trim(track))))
+}
+
+// As `play_at_random`, with calls in that many of ten thousand ticks, and more in a last call.
+// After a trim, the other keys are pressed for as long as the waiting cars should take.
+fn play_with_trims(shift: Shift, seed: u64, throws: Rate, squeezes: Rate, calls: Rate) -> Report {
+  var game = Game.new(shift, seed), rng = random.new(seed), ticks = 0
+  var inspector = Inspector { hump_speed: car_length / shift.headway, waiting: game.yard.cars }
+  var busy_ticks = (shift.car_count() + 2) * shift.headway
+  while not game.is_over() {
+    expect ticks < 2 * busy_ticks + 2400
+    junction = Junction.all[rng.below(3)]
+    if ticks < busy_ticks and rng.below(100) < squeezes {
+      game.squeeze(junction)
+      inspector.note_squeeze(junction)
+    }
+
+    if rng.below(100) < throws {
+      before = game.yard.switches
+      game.throw(junction)
+      expect (game.yard.switches == before) == inspector.has_car_on(junction)
+    }
+
+    if rng.below(10_000) < calls * if game.is_last_call() { 50 } else { 1 } {
+      track = Track.all[rng.below(4)]
+      game.call(track)
+      inspector.note_call(track)
+    }
+
+    trims = inspector.trims
+    inspector.advance(edit game)
+    ticks += 1
+    if inspector.trims > trims {
+      busy_ticks = ticks + (inspector.waiting.size + 2) * shift.headway
+    }
+  }
+
+  inspector.check_report(game.yard)
+  Report.new(game.yard)
+}
+
+test "the rules hold through whole shifts with trims, at every pace of play" {
+  (shift, throws, squeezes) = (each(Shift.all), each(0, 2, 40), each(0, 10, 40))
+  lists = [0, 10, 40].map(calls => play_with_trims(shift, u64(calls), throws, squeezes, calls))
+  expect lists.any(list => list.trims_used == 3 and list.cars_pulled > 0)
+}
+
+test "the rules hold through a day shift with trims, whatever is pressed" (
+  seed: u64,
+  throws: Rate,
+  squeezes: Rate,
+  calls: Rate,
+) {
+  _ = play_with_trims(:day, seed, throws, squeezes, calls)
 }
