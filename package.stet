@@ -7,5 +7,8 @@ limits src/main.stet
   // A rehearsal leaves cars standing, so the game itself mustn't use one as a tick.
   only src/forecast may use src/yard.Yard.rehearse
 
+  // Only the trim engine may part coupled cars, and the game decides when it does.
+  only src/game may use src/yard.Yard.trim
+
   // A key that's read any other way would be dead with Caps Lock on.
   only src/keys may use extra/term_ui.is_pressed, extra/term_ui.on_event, extra/term_ui.intercept_keys

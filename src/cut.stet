@@ -217,6 +217,23 @@ pub spec fn stays_put(cut: Cut, brakes: Brakes) -> Bool {
   cut.speed == 0 and free_speed(cut, brakes) == 0
 }
 
+pub proof fn brakes_never_start_a_cut(cut: Cut, brakes: Brakes) {
+  claim if stays_put(cut, Brakes.new()) { stays_put(cut, brakes) }
+
+  brakes_only_pull_back(cut, brakes, cut.cars.size)
+}
+
+proof fn brakes_only_pull_back(cut: Cut, brakes: Brakes, count: Int) {
+  require 0 <= count <= cut.cars.size
+  claim range_list(0, count)
+      .sum(place => force_on(cut.cars[place], cut.line, cut.nose - place * car_length, brakes))
+    <= range_list(0, count).sum(
+      place => force_on(cut.cars[place], cut.line, cut.nose - place * car_length, Brakes.new())
+    )
+
+  if count > 0 { brakes_only_pull_back(cut, brakes, count - 1) }
+}
+
 // The slope keeps a cut rolling until its first car has reached the level.
 pub proof fn rests_only_on_the_level(cut: Cut) {
   claim if stays_put(cut, Brakes.new()) { cut.nose > layout.level_from }

@@ -1,8 +1,10 @@
 // The yard during a shift: where every car is, and the only ways that this can change.
+part yard_lemmas
+
 import ./contact { Contact, crates_for }
 import ./cut {
-  Brakes, Car, Cut, Speed, Weight, free_speed, grip_left, has_car_on, shared_speed, stays_put,
-  tail_of,
+  Brakes, Car, Cut, Speed, Weight, brakes_never_start_a_cut, free_speed, grip_left, has_car_on,
+  rests_only_on_the_level, shared_speed, stays_put, tail_of,
 }
 import ./layout { Junction, Side, Switches, Track, car_length, leads_to, track_end }
 import ./motion { has_rolled_into, is_true_contact, rolling_left, row_speed }
@@ -111,9 +113,14 @@ spec fn keeps_behind(later: Cut, earlier: Cut, trips: [Car]) -> Bool {
 }
 
 spec fn is_in_order(cars: [Car], trips: [Car]) -> Bool {
-  (every at in 1..cars.size {
+  is_ascending(cars, trips)
+    and latest_trip(cars[0], trips) <= latest_trip(cars[cars.size - 1], trips)
+}
+
+spec fn is_ascending(cars: [Car], trips: [Car]) -> Bool {
+  every at in 1..cars.size {
     latest_trip(cars[at - 1], trips) < latest_trip(cars[at], trips)
-  }) and latest_trip(cars[0], trips) <= latest_trip(cars[cars.size - 1], trips)
+  }
 }
 
 // Where the car last comes among these trips over the hump, counted from 1.
@@ -243,9 +250,14 @@ pub fn Yard.advance(edit self, is_hump_stopped: Bool = false) {
   // For each new contact, the cut that made it.
   spec var makers: List<Int> = []
   spec known = @contacts.size
+  prove every cut in start { not stays_put(cut, Brakes.new()) or stays_put(cut, brakes) } by {
+    brakes_never_start_a_cut(cut, brakes)
+  }
+
   var at = 0
   while at < @cuts.size {
     decreases @cuts.size - at
+    invariant not is_still(start) or (@cuts == start and at == into.size)
 
     // Either some cut has made progress, or those that have rolled all stayed put.
     invariant rolling_left(@cuts) < rolling_left(start)
@@ -298,6 +310,7 @@ pub fn Yard.advance(edit self, is_hump_stopped: Bool = false) {
 
   // Without this step, the proof of the speeds is slow.
   prove start[..into.size] == start
+  prove if is_still(start) { @cuts == start and has_ended(self) == has_ended(old self) }
   if not is_hump_stopped { @push() }
   @brakes.advance()
 }
@@ -446,12 +459,25 @@ fn Yard.push(edit self) {
       and @humped > old @humped
       and @cuts[@cuts.size - 1].cars == [@lineup[old @humped]])
   claim work_left(self) <= work_left(old self)
+  claim if has_ended(old self) { identical(self, old self) }
   claim if old @humped < @lineup.size
       and every cut in old @cuts { tail_of(cut) > old @pushed_to + @push_speed } {
     work_left(self) < work_left(old self)
   }
 
   if not @can_push() { return }
+
+  // The next car isn't in the yard, so its new trip changes the order of none that are.
+  spec next = @lineup[@humped]
+  spec trips = @lineup[..@humped + 1]
+  prove trips[..trips.size - 1] == @lineup[..@humped] and latest_trip(next, trips) == @humped + 1
+  prove every cut in @cuts { not cut.cars.has(next) } by { numbers_are_unique(@cars, next) }
+  prove every cut in @cuts {
+    every car in cut.cars {
+      latest_trip(car, trips) == latest_trip(car, @lineup[..@humped])
+    }
+  }
+
   @pushed_to += @push_speed
   if @pushed_to < release_at { return }
 
@@ -477,6 +503,8 @@ pub fn Yard.is_over(self) -> Bool {
 // A track's cars from its engine back, ignoring gaps. A car is on the track that its cut's front
 // is.
 pub spec fn row_on(cuts: [Cut], track: Track) -> [Car] {
+  claim if every cut in cuts { cut.line != track.line } { result.size == 0 }
+
   last = cuts.last() else return []
   ahead = row_on(cuts[..cuts.size - 1], track)
   if last.line == track.line { ahead + last.cars } else { ahead }
@@ -528,18 +556,62 @@ pub fn Yard.trim(edit self, track: Track) {
   })
 
   (kept, pulled) = @plan_trim(track)
+  spec trips = @lineup[..@humped]
+  prove kept == row[..kept_count] and pulled == row[kept_count..]
+  prove @cuts[..@cuts.size] == @cuts
+  proof row_fits_its_track(self, track, @cuts.size)
+  proof first_cars_are_in_order(row, kept_count, trips)
+  prove every cut in @cuts { cut.line is :a | :b | :c | :d } by { rests_only_on_the_level(cut) }
+  prove every car: Car {
+    @cuts.sum(cut => cut.cars.count(each => each == car))
+      == kept.count(each => each == car)
+        + pulled.count(each => each == car)
+        + @cuts
+          .filter(cut => cut.line != track.line)
+          .sum(cut => cut.cars.count(each => each == car))
+  } by {
+    each_car_is_on_the_track_or_off_it(@cuts, track, car)
+  }
 
   // The engine first closes every gap, which is the one contact of the car behind that gap.
-  for cut in @cuts {
+  for at, cut in @cuts {
+    invariant (old @contacts).is_prefix_of(@contacts)
+    invariant every new in (old @contacts).size..@contacts.size {
+      @contacts[new].closing_speed == 0
+    }
+
+    invariant every car: Car {
+      @contacts.count(contact => contact.car == car)
+        == (old @contacts).count(contact => contact.car == car) + @cuts[..at].count(
+          each => each.line == track.line and each.cars[0] == car and each.nose != track_end
+        )
+    }
+
     if cut.line == track.line and not cut.is_home() { @contacts.push(contact_of(cut, 0)) }
   }
 
   @cuts.retain(cut => cut.line != track.line)
+  spec others = @cuts
+  proof other_cuts_keep_their_places(old @cuts, track, trips)
+  prove every cut in others {
+    not leads_to(cut.line, track.line) and not leads_to(track.line, cut.line)
+  }
+
+  prove row_on(others, track).size == 0 and others.filter(cut => cut.line != track.line) == others
+  prove every car: Car {
+    @contacts.count(contact => contact.car == car)
+        + others.count(cut => cut.cars[0] == car and cut.nose != track_end)
+      == trips.count(each => each == car)
+  } by {
+    each_leader_is_on_the_track_or_off_it(old @cuts, track, car)
+  }
+
   if not kept.is_empty() {
     @cuts.push(Cut { cars: kept, line: track.line, nose: track_end, speed: 0 })
   }
 
   @lineup.extend(pulled)
+  prove @lineup[..@humped] == trips and @lineup[@humped..] == old @lineup[@humped..] + pulled
   @trims_used += 1
 }
 
