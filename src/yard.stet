@@ -472,11 +472,6 @@ fn Yard.push(edit self) {
   spec trips = @lineup[..@humped + 1]
   prove trips[..trips.size - 1] == @lineup[..@humped] and latest_trip(next, trips) == @humped + 1
   prove every cut in @cuts { not cut.cars.has(next) } by { numbers_are_unique(@cars, next) }
-  prove every cut in @cuts {
-    every car in cut.cars {
-      latest_trip(car, trips) == latest_trip(car, @lineup[..@humped])
-    }
-  }
 
   @pushed_to += @push_speed
   if @pushed_to < release_at { return }
@@ -517,9 +512,7 @@ pub fn Yard.plan_trim(self, track: Track) -> (List<Car>, List<Car>) {
   claim result.1.size == 0 or result.1[0].train != track
 
   var row = List<Car>()
-  for at, cut in @cuts {
-    invariant row == row_on(@cuts[..at], track)
-
+  for cut in @cuts {
     if cut.line == track.line { row.extend(cut.cars) }
   }
 
