@@ -26,6 +26,8 @@ It needs a terminal of at least 80 by 24.
 | 1, 2, 3 | Start the day, evening or night shift. Each has more cars than the last, closer together |
 | s, w, x | Flip the first, upper or lower switch |
 | j, u, m | Squeeze the first, upper or lower brake. Tap, again and again if need be |
+| a, b, c, d | Call the trim engine to Alder, Birch, Cedar or Dover |
+| Enter | End the shift during a last call |
 | Space | Pause or resume |
 | r, t, q | In a pause or after a shift: retry with the same cars, go to the title, or quit |
 
@@ -35,10 +37,12 @@ The tag above a car says how it will arrive if you brake it no more: `7.4!` is t
 
 A misrouted car has a cross, `✗`. When cars are close together, their tags and crosses move aside. If there's still no room, whole ones are left out, crosses first.
 
-The shift ends with a list of the trains completed, the cars misrouted or stranded, and the crates broken. A train is complete when all of its cars are coupled to its engine, with no stray among them.
+The trim engine puts mistakes right, three times a shift. A track shows its key, such as `a trim`, when it has a misrouted car or a stranded one, which is tagged `stuck`. A call stops the hump, and once every car is at rest, the engine works for three seconds. It shoves home the cars before the first stray, and pulls that stray and all behind it, which are marked like `«B=«`, back to be humped again. If the shift would end while a trim could still help, a last call first counts down ten seconds.
+
+The shift ends with a list of the trains completed, the trims used, the cars pulled, the cars still misrouted or stranded, and the crates broken. A shift that used a trim isn't faultless. A train is complete when all of its cars are coupled to its engine, with no stray among them.
 
 ## What's proved
-These hold for any cars, and for any order of throws, squeezes and ticks. The claims are in src/yard.stet and src/report.stet, and in the layout, cut, contact, motion, game and marks modules beside them.
+These hold for any cars, and for any order of throws, squeezes, calls and ticks. The claims are in src/yard.stet, src/game.stet and src/report.stet, and in the layout, cut, contact, motion, trim and marks modules beside them.
 
 **Switches**
 - A switch never moves while any part of a car is on it, and can always be flipped when none is.
@@ -46,26 +50,32 @@ These hold for any cars, and for any order of throws, squeezes and ticks. The cl
 - The code's map of which lines lead where, and its test for a car on a switch, agree with separate descriptions that only the claims use.
 
 **Cars**
-- Every car that has come over the hump is in the yard exactly once.
-- No car ever goes backward, overlaps or passes another on the same rails, or passes the engine. It goes as far as its speed takes it, unless it meets something.
-- Cars that touch are coupled, and never part. They stand in the order that they came over the hump, and share their momentum unless an engine holds them.
+- Every car of the shift is either in the yard or waiting, exactly once.
+- No car ever overlaps or passes another on the same rails, or passes the engine. A car never rolls backward, and it goes as far as its speed takes it, unless it meets something.
+- Cars that touch are coupled, and only a trim parts them. They stand in the order that they last came over the hump, and share their momentum unless an engine holds them.
 - The yard's own tick, throw and squeeze can't overflow, or panic in any other way.
 
+**The trim engine**
+- A call is accepted exactly when the shift isn't over, a trim is left, the engine is free, and the track has a stranded car or a stray. A refused call changes nothing but the radio. A shift never uses more than three trims.
+- The hump stands still from the call until the engine has gone. The engine never works while a car is moving.
+- A trim leaves on the track just the cars that were before its first stray, in their order and coupled to their engine. The rest join the end of the waiting cars, front one first. Nothing breaks, and no other track, switch or brake is touched.
+
 **Damage**
-- A car has exactly one contact if it's coupled to a car ahead or to an engine, and otherwise none. A contact is never changed or forgotten.
-- Each contact is charged to the car from behind, and has the difference in speed as they met. If several cars pile up in one tick, they're taken to meet from the front backward.
+- A car has exactly one contact on each trip, or none yet if nothing is coupled ahead of it. When a trim closes a gap, that's a contact at no speed. A contact is never changed or forgotten.
+- Each contact in rolling is charged to the car from behind, and has the difference in speed as they met. If several cars pile up in one tick, they're taken to meet from the front backward.
 - That difference alone decides how many crates break: none at a walking pace, and never fewer for a harder hit.
 
 **The score and the final list,** up to the point where they're handed to the screen
-- The crates broken are the total of all the contacts. The crashes that are listed are exactly the contacts above a walking pace, and add up to that total.
-- A car is listed as misrouted exactly when it, or a car ahead that it's coupled to, has taken a turn away from its train. Otherwise it's listed as stranded exactly when it has come to rest short of the engine. At the end, each car that came over the hump is in its own train, misrouted or stranded, and only one of those. The rest are counted as waiting.
+- The crates broken are the total of all the contacts. The crashes are exactly the contacts above a walking pace, and add up to that total. Each car that had any is listed once, with its own total and its hardest hit.
+- A car is listed as misrouted exactly when it, or a car ahead that it's coupled to, has taken a turn away from its train. Otherwise it's listed as stranded exactly when it has come to rest short of the engine. At the end, each car is in its own train, misrouted, stranded or waiting, and only one of those.
 - Cars can't come to rest before the one at their front has reached the level, so at the end each stray is listed with one of the four tracks.
 - A train is listed with the cars that are coupled to its engine, in their order. It's complete exactly when all of its own are there, with no stray among them.
-- The count of trains completed is right. A shift is only called faultless if every car is in its own train and nothing broke, and it always is if every train is complete and nothing broke.
+- The counts of trains completed, trims used and cars pulled are right. A shift is only called faultless if every car is in its own train, nothing broke and no trim was used, and it always is if every train is complete with no trim and nothing broke.
 
 **The end of a shift**
-- Once the brakes are left alone, the shift ends, whatever is done with the switches. A player who keeps a car held in the brakes can put that off.
-- It ends exactly when every car is at rest, and the hump has no cars left or has one in its way.
+- Once the brakes are left alone, the shift ends, whatever is done with the switches and the trim engine. A player who keeps a car held in the brakes can put that off.
+- It ends exactly when every car is at rest, the hump has no cars left or has one in its way, the trim engine is free, and there's no trim left, no track that needs one, or no time left of the last call. Nothing starts it again.
+- Each last call starts from ten seconds' worth of ticks, and loses one in each tick.
 
 **Tags and crosses,** as they're arranged in a row, before they're drawn
 - There's a space between any two, and none overlaps a car that's listed as being in that row. Each is in its usual place, or has a part above its own car.
@@ -74,13 +84,14 @@ These hold for any cars, and for any order of throws, squeezes and ticks. The cl
 - The proof that a shift ends gives no useful limit on how long that takes.
 - The claims don't say which of two contacts in one tick really came first, or that the car from behind was the faster one in a pile-up.
 - The claims share the yard's measurements with the code: where the switches, brakes and slopes are, and how long and heavy a car is. The law for a car's speed is only proved equal to a second statement of itself.
-- The score, the radio, the tags and the screens aren't proved free of panics. Their overflow and indexes are checked as the program runs.
+- A trim, the score, the radio, the tags and the screens aren't proved free of panics. Their overflow and indexes are checked as the program runs.
 
 ## What's only tested
 - The measurements, how cars roll and brake, and that a shift ends within minutes of the last key. An independent inspector follows shifts that are played at random. It works out each car's speed and each contact for itself, and checks the rules after every tick, and the list at the end.
+- That the trim engine works for just three seconds, and stays away if it's no longer needed. The inspector follows shifts with calls at random too, and works out each trim and last call for itself.
 - The tags that forecast an arrival. They come from rolling a copy of the yard, which is only proved to stop, and are compared with what really happens on shifts that are played at random.
 - Which tags and crosses move or are left out, which is compared with a slow search. Gathering them and the cars by row, and drawing them whole, is checked by reading back pictures of generated queues of cars and of careless shifts.
 - The deal, the pace of the hump, and the radio.
 - That a shift can be won. A simulated player who presses four keys a second finishes without a fault on 20 fixed deals of each shift, on generated ones, and on lopsided ones.
 - That Caps Lock makes no difference. Every capital is compared with its small letter on every screen.
-- The screens and the keys, including each train's tally, the order of the entries and the advice in the final list. That list is compared word by word at 80 by 24, for careless night shifts and for the worst mix of faults that a shift could have, which leaves one row to spare.
+- The screens and the keys, including the trim engine and its marks, the marks for broken crates, that a pause stops the engine and the last call, each train's tally, the order of the entries and the advice in the final list. That list is compared word by word at 80 by 24, for careless night shifts and for the worst mix of faults that a shift could have in four trips, which leaves no row to spare.
