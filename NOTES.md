@@ -1,5 +1,8 @@
 # Notes
 
+## Open question
+- What should a route key do if a car is on a switch that it has to move? The ticket for route keys doesn't say, and rule 1 forbids moving it. For now that switch stays and the other is still set, as if each had been flipped by its own key. The whole route could be refused instead.
+
 ## Rules that must always hold
 1. A switch never moves while a car is on it.
 2. Each car follows the setting that it finds, and never jumps to another track. Only the trim engine takes one back to the hump.
@@ -15,9 +18,13 @@
 12. A trim leaves only the track's own cars on it, all coupled to their engine in order of arrival, and touches no other track.
 13. The trim engine never works while a car is moving.
 14. A car has at most one contact on each trip.
+15. A route key never turns a switch away from its track, and never moves the switch that isn't on the way there.
+16. A route key changes no brake, trim or countdown.
 
 ## Other rules
 - A throw of a locked switch is refused, and isn't kept for later.
+- A route key throws each switch on the way to its track that points the wrong way. The radio names each of those that's locked, and doesn't repeat that while the key is held. It says nothing of a locked switch that's already right.
+- The route keys work exactly when the switches' own keys do. The key that starts a shift sets no route.
 - A squeeze lasts a quarter of a second, and another one starts that time again. The player is told to tap a brake, and isn't offered holding it, since most keyboards wait longer than that before they repeat.
 - A car couples to whatever it touches, anywhere in the yard. Coupled cars share their momentum, and all go the way that the first one went.
 - Contacts within one tick, which is 50 ms, are settled from the front backward, whichever really came first.
