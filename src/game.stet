@@ -87,6 +87,19 @@ pub fn Game.throw(edit self, junction: Junction) {
   if not @yard.throw(junction) { @announce(:switch_locked(junction)) }
 }
 
+// Throws each switch that's set against the track. If a car is on one, the other still moves.
+pub fn Game.set_route(edit self, track: Track) {
+  var refusals = List<News>()
+  for junction in Junction.all {
+    if not @yard.switches.is_set_against(junction, track) { continue }
+    if not @yard.throw(junction) { refusals.push(:switch_locked(junction)) }
+  }
+
+  // If the key is held down, two refusals mustn't take turns to flood the radio.
+  if @news.last_items(refusals.size) == refusals { return }
+  for refusal in refusals { @announce(refusal) }
+}
+
 pub fn Game.squeeze(edit self, junction: Junction) { @yard.squeeze(junction) }
 
 // Calls the trim engine to a track.

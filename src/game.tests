@@ -1,4 +1,5 @@
 import ./forecast
+import ./layout { Side, Switches }
 import ./player { Move }
 import ./yard { Waybill }
 
@@ -204,4 +205,61 @@ test "once three trims have been used, that's the reason for every refusal" {
 
   while game.yard.cuts.first()?.line != :a { game.advance() }
   for track in Track.all { game.expect_refusal(track, :none_left) }
+}
+
+test "a route sets the two switches on the way, from any setting, and leaves the third" {
+  var game = game_of([:a])
+  before = Switches { first: each(Side.all), upper: each(Side.all), lower: each(Side.all) }
+  for junction in Junction.all {
+    if before.side(junction) is :down { game.throw(junction) }
+  }
+
+  (track, expected) = each(
+    (Track.a, Switches { ..before, first: :up, upper: :up }),
+    (Track.b, Switches { ..before, first: :up, upper: :down }),
+    (Track.c, Switches { ..before, first: :down, lower: :up }),
+    (Track.d, Switches { ..before, first: :down, lower: :down }),
+  )
+  for _ in 0..2 {
+    game.set_route(track)
+    expect game.yard.switches == expected and game.news.is_empty()
+  }
+}
+
+test "a route leaves a locked first switch, sets the next one, and isn't kept for later" {
+  var game = game_of([:a])
+  while not game.yard.is_locked(:first) { game.advance() }
+  game.set_route(:d)
+  expect game.yard.switches == Switches { lower: :down } and game.news == [:switch_locked(:first)]
+  game.finish()
+  expect game.yard.switches == Switches { lower: :down } and game.coupled_on(:a) == "A1"
+}
+
+test "a route sets the first switch, though the next one is locked" {
+  var game = game_of([:c])
+  game.set_route(:c)
+  while not game.yard.is_locked(:lower) { game.advance() }
+  game.throw(:first)
+  game.set_route(:d)
+  expect game.yard.switches == Switches { first: :down } and game.news == [:switch_locked(:lower)]
+}
+
+test "the radio says nothing of a locked switch that's already right for the route" {
+  var game = game_of([:b])
+  while not game.yard.is_locked(:first) { game.advance() }
+  game.set_route(:b)
+  expect game.yard.switches == Switches { upper: :down } and game.news.is_empty()
+}
+
+test "two locked switches are each reported once, however often the route is tried" {
+  var game = game_of([:c, :a], headway: 70)
+  game.set_route(:c)
+  while game.yard.cuts.first()?.line != :lower or game.yard.is_locked(:first) { game.advance() }
+  game.set_route(:a)
+  while not game.yard.is_locked(:first) { game.advance() }
+  expect game.yard.is_locked(:lower)
+
+  for _ in 0..5 { game.set_route(:d) }
+  expect game.yard.switches == Switches {}
+  expect game.news == [:switch_locked(:first), :switch_locked(:lower)]
 }

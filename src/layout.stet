@@ -113,6 +113,12 @@ pub fn Switches.flip(edit self, junction: Junction) {
   }
 }
 
+// Whether this switch is on the way to the track, and points away from it.
+pub fn Switches.is_set_against(self, junction: Junction, track: Track) -> Bool {
+  leads_to(junction.approach, track.line)
+    and not leads_to(junction.exit(@side(junction)), track.line)
+}
+
 // The line that a car's nose is on once it has rolled from `line` to `position`.
 pub fn Switches.follow(self, line: Line, position: Int) -> Line {
   // A car keeps to the turns that it has made, and takes each new switch the way that it's set.
