@@ -24,6 +24,13 @@ pub table brake_key(junction: Junction) -> Char {
   :lower => 'm'
 }
 
+pub table route_key(track: Track) -> Char {
+  :a => '1'
+  :b => '2'
+  :c => '3'
+  :d => '4'
+}
+
 pub table trim_key(track: Track) -> Char {
   :a => 'a'
   :b => 'b'

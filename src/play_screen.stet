@@ -33,6 +33,7 @@ pub fn control(edit game: Game) {
   }
 
   for track in Track.all {
+    if keys.is_pressed(:char(look.route_key(track))) { game.set_route(track) }
     if keys.is_pressed(:char(look.trim_key(track))) { game.call(track) }
   }
 

@@ -33,6 +33,8 @@ fn main() {
   wait_for(terminal, edit screen, "▲ s switch")
   terminal.add("s".bytes)
   wait_for(terminal, edit screen, "▼ s switch")
+  terminal.add("4".bytes)
+  wait_for(terminal, edit screen, "▼ x switch")
   wait_for(terminal, edit screen, "Cars 1/24")
   terminal.add("q".bytes)
   wait_for(terminal, edit screen, "Paused")
