@@ -118,7 +118,12 @@ fn draw_engine(edit frame: Frame, train: report.Train) {
   column = track_end / cell
   row = row_at(train.track.line, column)
   frame.put(column, row - 1, "▄▄   ▗▖", look.ink(train.track))
-  frame.put(column, row, " {train.track.town} ", look.paint(train.track))
+  frame.put(
+    column,
+    row,
+    "{look.route_key(train.track)} {train.track.town}",
+    look.paint(train.track),
+  )
   frame.append("▙", look.ink(train.track))
   if train.is_complete() {
     frame.put(column, row + 1, "✓ ready", look.good)

@@ -33,7 +33,7 @@ test "a car is drawn on the track that the switches sent it to, which is marked 
   var yard = one_car(track, :medium)
   for junction in thrown { expect yard.throw(junction) }
   yard.roll_to(72)
-  expect text_at(yard, 67, row, 11) == "━[{track.letter}=] {track.town}"
+  expect text_at(yard, 67, row, 13) == "━[{track.letter}=]{Int(track) + 1} {track.town}▙"
   expect text_at(yard, 72, row + 1, 7) == "✓ ready"
   expect text_at(yard, 70, row + 1, 2) == "*3"
 }
@@ -339,6 +339,7 @@ fn check_trim(yard: Yard, engine: Engine) -> Int? {
     )
     key = if has_fault and yard.trims_used < 3 { "{track.name} trim" } else { "      " }
     expect cells[4 * at][72..78].map(char => char.lower_ascii()) == key.char_list()
+    expect cells[4 * at + 2][72..] == "{at + 1} {track.town}▙".char_list()
   }
 
   var has_met_stray = false

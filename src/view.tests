@@ -488,7 +488,7 @@ test "the screen follows the trim engine from its call until it has gone" {
   expect not desk.screen().contains("▟TRIM▙")
 
   desk.wait_for("Trim engine working on Alder")
-  expect desk.screen().contains("━▟TRIM▙«B=««D-« Alder")
+  expect desk.screen().contains("━▟TRIM▙«B=««D-«1 Alder")
   desk.wait(3s)
   expect desk.screen().lines()[1].trim() == "Trims left 2"
   expect not desk.screen().contains("TRIM") and not desk.screen().contains("«")
@@ -602,5 +602,12 @@ test "a route can be set in a last call or a trim, which take their usual time" 
     routed.press(keys)
     expect routed.route() == "▲▼▲ Birch"
     expect routed.list_after(time).contains("Trims used: {trims}")
+  }
+}
+
+test "each track shows its number by its name, throughout a shift" {
+  var desk = Desk.showing(each(Screen.shift, Screen.pause, Screen.last_call))
+  for name in ["1 Alder▙", "2 Birch▙", "3 Cedar▙", "4 Dover▙"] {
+    expect desk.screen().contains(name)
   }
 }
