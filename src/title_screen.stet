@@ -10,7 +10,6 @@ import ./shift { Shift }
 import ./trim
 
 pub fn show() {
-  ui.label("")
   ui.column(height: :fill, gap: 1, padding: (3, 0), () => {
     ui.styled_text([Run { text: "GENTLY DOWN THE HUMP   ", style: look.bold }] + sample_train())
     ui.text(
@@ -19,14 +18,20 @@ pub fn show() {
         + "a walking pace, which is {walking_pace / mph} mph."
     )
     ui.column(() => {
-      control(junction => look.switch_key(junction), "flip a switch, unless a car is on it")
       control(
-        junction => look.brake_key(junction),
+        Track.all.map(track => look.route_key(track)),
+        "in a shift, set the route to Alder, Birch, Cedar or Dover",
+      )
+      control(
+        Junction.all.map(junction => look.switch_key(junction)),
+        "flip a switch, unless a car is on it",
+      )
+      control(
+        Junction.all.map(junction => look.brake_key(junction)),
         "squeeze a brake for a moment: tap, again and again if need be",
       )
-      keys = Track.all.map(track => "{look.trim_key(track)}").join(" ")
-      legend(
-        Run { text: keys, style: look.warning },
+      control(
+        Track.all.map(track => look.trim_key(track)),
         "call the trim engine to that track, up to {trim.trims_per_shift} times a shift",
       )
       legend(
@@ -67,9 +72,8 @@ fn sample_train() -> List<Run> {
   runs + [Run { text: "──", style: look.faint }]
 }
 
-fn control(key: fn(Junction) -> Char, meaning: Str) {
-  keys = Junction.all.map(junction => "{key(junction)}").join(" ")
-  legend(Run { text: keys, style: look.warning }, meaning)
+fn control(keys: [Char], meaning: Str) {
+  legend(Run { text: keys.map(key => "{key}").join(" "), style: look.warning }, meaning)
 }
 
 fn shift_line(shift: Shift) {

@@ -191,8 +191,8 @@ test "the shift waits while the terminal is too small" {
 
 test "a larger terminal has the same screen in its middle" {
   var usual = Desk.at_title(), large = Desk.at_title((120, 40))
-  expect large.screen().lines()[9].trim_end()
-    == " ".repeat(20) + usual.screen().lines()[1].trim_end()
+  expect large.screen().lines()[8].trim_end()
+    == " ".repeat(20) + usual.screen().lines()[0].trim_end()
 }
 
 test "a whole shift can be won from the keyboard" {
@@ -610,4 +610,12 @@ test "each track shows its number by its name, throughout a shift" {
   for name in ["1 Alder▙", "2 Birch▙", "3 Cedar▙", "4 Dover▙"] {
     expect desk.screen().contains(name)
   }
+}
+
+test "the title explains the route keys, and still has its first and last lines" {
+  var desk = Desk.at_title()
+  shown = desk.screen()
+  expect shown.contains("1 2 3 4 in a shift, set the route to Alder, Birch, Cedar or Dover")
+  expect shown.lines()[0].contains("GENTLY DOWN THE HUMP")
+  expect shown.lines()[22].contains("Night shift") and shown.lines()[23].contains("quit")
 }
