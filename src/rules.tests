@@ -225,7 +225,8 @@ fn Inspector.check_report(self, yard: Yard) {
     made_up = @cars.filter(each => @engine_of(each) == train.track.line).map(each => each.car)
     expect train.coupled == made_up
     own = yard.cars.filter(car => car.train == train.track)
-    expect train.is_complete() == (made_up.first_items(own.size) == own)
+    expect train.is_complete()
+      == (made_up.first_items(own.size).sorted_by(car => car.number) == own)
   }
 
   for watched in @cars {
@@ -363,9 +364,33 @@ fn Inspector.advance(edit self, edit game: Game) {
       and (@ticks_idle == 200 or @trims == 3 or not Track.all.any(track => @needs_trim(track))))
 }
 
+// Each switch on the way ends up pointing to the track, unless a car is on it.
+fn Inspector.set_route(self, edit game: Game, track: Track) {
+  before = game.yard.switches
+  game.set_route(track)
+  approaches: List<List<Side>> = [[], [:up], [:down]]
+  for turns in approaches {
+    junction = switch_after(turns)
+    wanted = Side.all.first_where(side => can_reach(turns + [side], track.line))
+    expect game.yard.switches.side(junction)
+      == if wanted is some(side) and not @has_car_on(junction) {
+        side
+      } else {
+        before.side(junction)
+      }
+  }
+}
+
 // As `play_at_random`, with calls in that many of ten thousand ticks, and more in a last call.
 // After a trim, the other keys are pressed for as long as the waiting cars should take.
-fn play_with_trims(shift: Shift, seed: u64, throws: Rate, squeezes: Rate, calls: Rate) -> Report {
+fn play_with_trims(
+  shift: Shift,
+  seed: u64,
+  throws: Rate,
+  squeezes: Rate,
+  calls: Rate,
+  routes: Rate = 0,
+) -> Report {
   var game = Game.new(shift, seed), rng = random.new(seed), ticks = 0
   var inspector = Inspector { hump_speed: car_length / shift.headway, waiting: game.yard.cars }
   var busy_ticks = (shift.car_count() + 2) * shift.headway
@@ -381,6 +406,10 @@ fn play_with_trims(shift: Shift, seed: u64, throws: Rate, squeezes: Rate, calls:
       before = game.yard.switches
       game.throw(junction)
       expect (game.yard.switches == before) == inspector.has_car_on(junction)
+    }
+
+    if routes > 0 and rng.below(100) < routes {
+      inspector.set_route(edit game, Track.all[rng.below(4)])
     }
 
     if rng.below(10_000) < calls * if game.is_last_call() { 50 } else { 1 } {
@@ -414,4 +443,9 @@ test "the rules hold through a day shift with trims, whatever is pressed" (
   calls: Rate,
 ) {
   _ = play_with_trims(:day, seed, throws, squeezes, calls)
+}
+
+test "the rules hold through whole shifts with route keys among the others" {
+  (shift, throws, squeezes, routes) = (each(Shift.all), each(0, 2), each(0, 10, 40), each(2, 40))
+  _ = play_with_trims(shift, u64(routes + squeezes), throws, squeezes, calls: 20, routes: routes)
 }
