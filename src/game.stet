@@ -1,11 +1,11 @@
 // One shift as the player meets it: the yard, the trim engine, and the radio's account of them.
 import ./contact { Contact }
-import ./cut { Car }
-import ./layout { Junction, Track }
+import ./cut { Car, has_car_on }
+import ./layout { Junction, Track, track_end, turn_toward }
 import ./report { Report, Stray, train_on }
 import ./shift { Shift }
 import ./trim { Engine, Refusal, has_fault_on }
-import ./yard { Yard, has_ended, is_still, work_left }
+import ./yard { Yard, differs_only_in_switches, has_ended, is_still, work_left }
 
 pub type News =
   | coupled(Contact)
@@ -89,6 +89,32 @@ pub fn Game.throw(edit self, junction: Junction) {
 
 // Throws each switch that's set against the track. If a car is on one, the other still moves.
 pub fn Game.set_route(edit self, track: Track) {
+  // A switch that's on the way and has no car on it points to the track. No other moves.
+  claim every junction: Junction {
+    is_free = every cut in old @yard.cuts { not has_car_on(cut, junction) }
+    @yard.switches.side(junction)
+      == if is_free and turn_toward(junction, track) is some(side) {
+        side
+      } else {
+        (old @yard).switches.side(junction)
+      }
+  }
+
+  // The switches lead to that track, unless a car is on one that had to move.
+  claim @yard.switches.follow(:lead, track_end) == track.line or any junction: Junction {
+    (old @yard).switches.is_set_against(junction, track)
+      and any cut in old @yard.cuts { has_car_on(cut, junction) }
+  }
+
+  // A route that's already set is never undone, and the radio says nothing of one that has been
+  // set.
+  claim if (old @yard).switches.follow(:lead, track_end) == track.line { identical(self, old self) }
+  claim if @yard.switches.follow(:lead, track_end) == track.line { @news == old @news }
+
+  // No car, brake, trim or countdown changes, so the end of the shift isn't put off.
+  claim identical(self, Game { ..old self, yard: @yard, news: @news })
+  claim differs_only_in_switches(@yard, old @yard) and work_left(@yard) == work_left(old @yard)
+
   var refusals = List<News>()
   for junction in Junction.all {
     if not @yard.switches.is_set_against(junction, track) { continue }

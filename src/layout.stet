@@ -65,6 +65,12 @@ pub spec fn turns_before(junction: Junction) -> [Side] {
   }
 }
 
+// The way that this switch has to point for a car to reach the track, if it's on the way there.
+pub spec fn turn_toward(junction: Junction, track: Track) -> Side? {
+  (made, needed) = (turns_before(junction), turns_to(track.line))
+  if made.is_prefix_of(needed) { needed.get(made.size) } else { none }
+}
+
 pub proof fn tables_follow_the_plan(junction: Junction, track: Track, other: Track) {
   claim turns_to(junction.approach) == turns_before(junction)
 
@@ -115,6 +121,8 @@ pub fn Switches.flip(edit self, junction: Junction) {
 
 // Whether this switch is on the way to the track, and points away from it.
 pub fn Switches.is_set_against(self, junction: Junction, track: Track) -> Bool {
+  claim result == (turn_toward(junction, track) is some(side) and side != @side(junction))
+
   leads_to(junction.approach, track.line)
     and not leads_to(junction.exit(@side(junction)), track.line)
 }

@@ -153,6 +153,10 @@ pub spec fn work_left(yard: Yard) -> Int {
   pushing_left + rolling_left(yard.cuts) + braking_left
 }
 
+pub spec fn differs_only_in_switches(now: Yard, before: Yard) -> Bool {
+  identical(now, Yard { ..before, switches: now.switches })
+}
+
 pub fn Yard.new(waybills: [Waybill], headway: Headway) -> Yard {
   var cars = List<Car>()
   for at, waybill in waybills {
