@@ -4,11 +4,11 @@ A game for the terminal. Freight cars are pushed over a hump and roll free, seco
 
 ```
                                             3.1✓                        ▄▄   ▗▖
-                                       ─────[A=]────────────────────[A≡] Alder ▙
+                                       ─────[A=]────────────────────[A≡]1 Alder▙
                                                                          1 of 3
                           ━━▒▒▒▒▒▒▒━━●   ▼ w switch
                          ╱  u brake   ╲                                 ▄▄   ▗▖
-][C-][D=]━              ╱              ━━━━━━━━━━━━━━━━━━━━━━━━━━━━━━━━━ Birch ▙
+][C-][D=]━              ╱              ━━━━━━━━━━━━━━━━━━━━━━━━━━━━━━━━━2 Birch▙
 ░░░░░░░░░░╲   7.4!     ╱                                                 0 of 3
 ░░░░░░░░░░░━━▒[B≡]▒▒━━●   ▲ s switch
              j brake
@@ -23,7 +23,8 @@ It needs a terminal of at least 80 by 24.
 
 | Keys | What they do |
 |-|-|
-| 1, 2, 3 | Start the day, evening or night shift. Each has more cars than the last, closer together |
+| 1, 2, 3 | At the title: start the day, evening or night shift. Each has more cars than the last, closer together |
+| 1, 2, 3, 4 | During a shift: set the route to Alder, Birch, Cedar or Dover |
 | s, w, x | Flip the first, upper or lower switch |
 | j, u, m | Squeeze the first, upper or lower brake. Tap, again and again if need be |
 | a, b, c, d | Call the trim engine to Alder, Birch, Cedar or Dover |
@@ -32,6 +33,8 @@ It needs a terminal of at least 80 by 24.
 | r, t, q | In a pause or after a shift: retry with the same cars, go to the title, or quit |
 
 Caps Lock makes no difference. A squeeze lasts a quarter of a second. A key that's held down lets go of the brake for a moment at first, until it starts to repeat, and for good once another key is pressed.
+
+Each track shows its number before its name. That key sets the two switches on the way there, and leaves the third, so pressing it again undoes nothing. Every car that has yet to reach them goes the new way, even if that misroutes it. A switch can't move while a car is on it. If one had to, the radio says so and the other is still set, so press the key again once the car is clear.
 
 The tag above a car says how it will arrive if you brake it no more: `7.4!` is too fast, `3.1✓` is right, and `short` won't get there. It allows for the cars ahead, but not for one that may run into it from behind. Heavy cars (`≡`) roll farther and take more braking than medium (`=`) or light (`-`) ones, and every car needs more as its track fills. Brake late when you can, since a slow car lets the next one catch up before you can flip the switch between them.
 
@@ -42,10 +45,12 @@ The trim engine puts mistakes right, three times a shift. A track shows its key,
 The shift ends with a list of the trains completed, the trims used, the cars pulled, the cars still misrouted or stranded, and the crates broken. A shift that used a trim isn't faultless. A train is complete when all of its cars are coupled to its engine, with no stray among them.
 
 ## What's proved
-These hold for any cars, and for any order of throws, squeezes, calls and ticks. The claims are in src/yard.stet, src/game.stet and src/report.stet, and in the layout, cut, contact, motion, trim and marks modules beside them.
+These hold for any cars, and for any order of throws, routes, squeezes, calls and ticks. The claims are in src/yard.stet, src/game.stet and src/report.stet, and in the layout, cut, contact, motion, trim and marks modules beside them.
 
 **Switches**
 - A switch never moves while any part of a car is on it, and can always be flipped when none is.
+- Setting a route points each switch on the way to its track, unless a car is on that switch. It never turns one away from the track, or moves the third. It changes no car, brake, trim or countdown.
+- The radio says nothing of a route that has been set, and setting it again changes nothing.
 - In every tick, a car takes each switch the way that it's set, and keeps to the turns that it has made.
 - The code's map of which lines lead where, and its test for a car on a switch, agree with separate descriptions that only the claims use.
 
@@ -84,13 +89,14 @@ These hold for any cars, and for any order of throws, squeezes, calls and ticks.
 - The proof that a shift ends gives no useful limit on how long that takes.
 - The claims don't say which of two contacts in one tick really came first, or that the car from behind was the faster one in a pile-up.
 - The claims share the yard's measurements with the code: where the switches, brakes and slopes are, and how long and heavy a car is. The law for a car's speed is only proved equal to a second statement of itself.
-- A trim, the score, the radio, the tags and the screens aren't proved free of panics. Their overflow and indexes are checked as the program runs.
+- A trim, a route, the score, the radio, the tags and the screens aren't proved free of panics. Their overflow and indexes are checked as the program runs.
 
 ## What's only tested
 - The measurements, how cars roll and brake, and that a shift ends within minutes of the last key. An independent inspector follows shifts that are played at random. It works out each car's speed and each contact for itself, and checks the rules after every tick, and the list at the end.
 - That the trim engine works for just three seconds, and stays away if it's no longer needed. The inspector follows shifts with calls at random too, and works out each trim and last call for itself.
 - The tags that forecast an arrival. They come from rolling a copy of the yard, which is only proved to stop, and are compared with what really happens on shifts that are played at random.
 - Which tags and crosses move or are left out, which is compared with a slow search. Gathering them and the cars by row, and drawing them whole, is checked by reading back pictures of generated queues of cars and of careless shifts.
+- That each number sets the route to its own track, and only when s, w and x work, what the radio says of a route with a locked switch, and that a shift with route keys can be faultless. The inspector follows shifts with routes at random too.
 - The deal, the pace of the hump, and the radio.
 - That a shift can be won. A simulated player who presses four keys a second finishes without a fault on 20 fixed deals of each shift, on generated ones, and on lopsided ones.
 - That Caps Lock makes no difference. Every capital is compared with its small letter on every screen.
