@@ -45,55 +45,54 @@ The trim engine puts mistakes right, three times a shift. A track shows its key,
 The shift ends with a list of the trains completed, the trims used, the cars pulled, the cars still misrouted or stranded, and the crates broken. A shift that used a trim isn't faultless. A train is complete when all of its cars are coupled to its engine, with no stray among them.
 
 ## What's proved
-These hold for any cars, and for any order of throws, routes, squeezes, calls and ticks. The claims are in src/yard.stet, src/game.stet and src/report.stet, and in the layout, cut, contact, motion, trim and marks modules beside them.
+These hold for any cars, and whatever the player does. The game moves in ticks, twenty to a second. The claims are in src/yard.stet, src/game.stet and src/report.stet, and in the layout, cut, contact, motion, trim and marks modules beside them.
 
 **Switches**
 - A switch never moves while any part of a car is on it, and can always be flipped when none is.
 - Setting a route points each switch on the way to its track, unless a car is on that switch. It never turns one away from the track, or moves the third. It changes no car, brake, trim or countdown.
-- The radio says nothing of a route that has been set, and setting it again changes nothing.
+- If the switches then lead to that track, the radio says nothing, and setting the route again changes nothing.
 - In every tick, a car takes each switch the way that it's set, and keeps to the turns that it has made.
-- The code's map of which lines lead where, and its test for a car on a switch, agree with separate descriptions that only the claims use.
 
 **Cars**
 - Every car of the shift is either in the yard or waiting, exactly once.
 - No car ever overlaps or passes another on the same rails, or passes the engine. A car never rolls backward, and it goes as far as its speed takes it, unless it meets something.
 - Cars that touch are coupled, and only a trim parts them. They stand in the order that they last came over the hump, and share their momentum unless an engine holds them.
-- The yard's own tick, throw and squeeze can't overflow, or panic in any other way.
 
 **The trim engine**
 - A call is accepted exactly when the shift isn't over, a trim is left, the engine is free, and the track has a stranded car or a stray. A refused call changes nothing but the radio. A shift never uses more than three trims.
 - The hump stands still from the call until the engine has gone. The engine never works while a car is moving.
-- A trim leaves on the track just the cars that were before its first stray, in their order and coupled to their engine. The rest join the end of the waiting cars, front one first. Nothing breaks, and no other track, switch or brake is touched.
+- A trim leaves on a track just the cars that were ahead of its first stray, in their order and coupled to their engine. The rest join the end of the waiting cars, front one first. Nothing breaks, and no other track, switch or brake is touched. That an accepted call brings this trim, and to the track that was asked for, is only tested.
 
 **Damage**
-- A car has exactly one contact on each trip, or none yet if nothing is coupled ahead of it. When a trim closes a gap, that's a contact at no speed. A contact is never changed or forgotten.
-- Each contact in rolling is charged to the car from behind, and has the difference in speed as they met. If several cars pile up in one tick, they're taken to meet from the front backward.
-- That difference alone decides how many crates break: none at a walking pace, and never fewer for a harder hit.
+- A contact is a car meeting the car or engine ahead of it. A car has exactly one on each trip over the hump, or none yet if it hasn't coupled. When a trim closes a gap, that's a contact at no speed. A contact is never changed or forgotten.
+- When a rolling car makes contact, it's charged to the car from behind, at the difference in their speeds as they met. If several cars pile up in one tick, they're taken to meet from the front backward.
+- That difference alone decides how many crates break: none at a walking pace, and one for each mile an hour over, or part of one.
 
 **The score and the final list,** up to the point where they're handed to the screen
-- The crates broken are the total of all the contacts. The crashes are exactly the contacts above a walking pace, and add up to that total. Each car that had any is listed once, with its own total and its hardest hit.
-- A car is listed as misrouted exactly when it, or a car ahead that it's coupled to, has taken a turn away from its train. Otherwise it's listed as stranded exactly when it has come to rest short of the engine. At the end, each car is in its own train, misrouted, stranded or waiting, and only one of those.
-- Cars can't come to rest before the one at their front has reached the level, so at the end each stray is listed with one of the four tracks.
+- The count of crates broken is the total from every contact. Each car that hit above a walking pace is listed once, with its own total and its hardest hit. No other car is, and the entries add up to the count.
+- A car is listed as misrouted exactly when it can no longer reach its train, because of a turn that it took or that the cars coupled ahead of it took. Otherwise it's listed as stranded exactly when it has come to rest short of the engine. At the end, each car is in its own train, misrouted, stranded or waiting, and only one of those.
+- At the end, each misrouted car is listed with the track that it's on, which goes by the front of its coupled cars.
 - A train is listed with the cars that are coupled to its engine, in their order. It's complete exactly when all of its own are there, with no stray among them.
 - The counts of trains completed, trims used and cars pulled are right. A shift is only called faultless if every car is in its own train, nothing broke and no trim was used, and it always is if every train is complete with no trim and nothing broke.
 
 **The end of a shift**
 - Once the brakes are left alone, the shift ends, whatever is done with the switches and the trim engine. A player who keeps a car held in the brakes can put that off.
-- It ends exactly when every car is at rest, the hump has no cars left or has one in its way, the trim engine is free, and there's no trim left, no track that needs one, or no time left of the last call. Nothing starts it again.
-- Each last call starts from ten seconds' worth of ticks, and loses one in each tick.
+- It can't end until every car is at rest, the trim engine is free, and the hump is empty or blocked. It then ends at once, unless a trim is left and a track needs one, which starts a last call.
+- A last call starts from ten seconds and runs down with each tick, and the shift ends when it runs out. Nothing starts a finished shift again.
 
-**Tags and crosses,** as they're arranged in a row, before they're drawn
-- There's a space between any two, and none overlaps a car that's listed as being in that row. Each is in its usual place, or has a part above its own car.
+**Tags and crosses,** up to the point where they're drawn
+- Of those that are shown, there's a space between any two, and none covers a car. Each is in its usual place, or partly above its own car. Which are shown, and finding the cars in each row, are only tested.
 
 ## Where the proofs stop
+- The proofs don't cover the keyboard or the clock. That s, w and x flip their own switches, and j, u and m squeeze their own brakes, is only tested. Nor is it proved that a squeeze leaves the trim engine and the countdown alone.
 - The proof that a shift ends gives no useful limit on how long that takes.
 - The claims don't say which of two contacts in one tick really came first, or that the car from behind was the faster one in a pile-up.
 - The claims share the yard's measurements with the code: where the switches, brakes and slopes are, and how long and heavy a car is. The law for a car's speed is only proved equal to a second statement of itself.
-- A trim, a route, the score, the radio, the tags and the screens aren't proved free of panics. Their overflow and indexes are checked as the program runs.
+- Rolling the cars, flipping a switch and squeezing a brake are proved never to panic, which is to stop on an error such as an overflow. A trim, a route, the score, the radio, the tags and the screens aren't, and the rules above suppose that they don't.
 
 ## What's only tested
 - The measurements, how cars roll and brake, and that a shift ends within minutes of the last key. An independent inspector follows shifts that are played at random. It works out each car's speed and each contact for itself, and checks the rules after every tick, and the list at the end.
-- That the trim engine works for just three seconds, and stays away if it's no longer needed. The inspector follows shifts with calls at random too, and works out each trim and last call for itself.
+- That the trim engine comes to the track that it was called to, works for just three seconds, and stays away only if it's no longer needed. The inspector follows shifts with calls at random too, and works out each trim and last call for itself.
 - The tags that forecast an arrival. They come from rolling a copy of the yard, which is only proved to stop, and are compared with what really happens on shifts that are played at random.
 - Which tags and crosses move or are left out, which is compared with a slow search. Gathering them and the cars by row, and drawing them whole, is checked by reading back pictures of generated queues of cars and of careless shifts.
 - That each number sets the route to its own track, and only when s, w and x work, what the radio says of a route with a locked switch, and that a shift with route keys can be faultless. The inspector follows shifts with routes at random too.
