@@ -1,6 +1,7 @@
 import random
-import ./cut { Cut, Weight }
-import ./layout { Junction, Side }
+import ./cut { Car, Cut, Weight }
+import ./layout { Junction, Side, Track }
+import ./report { Report }
 import ./shift { Shift }
 import ./yard { Waybill }
 
@@ -113,6 +114,21 @@ test "a car that will only join a stranded one, short of its train, is tagged as
   expect forecast == :short
 }
 
+// The player leaves a car with a green tag alone, and it must then be in its own train on the final
+// list, with nothing broken. That's unless it's misrouted already, or another car runs into it.
+fn expect_safe_to_leave(take yard: Yard, car: Car) {
+  if Report.new(yard).misrouted.any(stray => stray.car == car) { return }
+  while not yard.cut_with(car.number).is_at_rest() {
+    (before, known) = (yard.cut_with(car.number), yard.contacts.size)
+    yard.steer()
+    yard.advance()
+    if yard.cut_with(car.number).cars.last() != before.cars.last() { return }
+    expect yard.contacts[known..].all(each => each.crates() == 0 or not before.cars.has(each.car))
+  }
+
+  expect report.train_on(yard, car.train).coupled.has(car)
+}
+
 // How many ticks in a hundred have a key of each kind.
 type Rate = Int where 0 <= it <= 40
 
@@ -136,6 +152,7 @@ fn check_tags(
     for at, tag in arrivals(yard) {
       expect (tag is none) == yard.cuts[at].is_at_rest()
       forecast = tag else continue
+      if forecast is :gentle(_) { expect_safe_to_leave(yard, yard.cuts[at].cars[0]) }
       really = outcome(yard, yard.cuts[at].cars[0].number) else continue
       expect forecast == really
       checked.push(forecast)
@@ -163,4 +180,42 @@ test "every tag comes true, whatever was pressed before" (
   squeezes: Rate,
 ) {
   _ = check_tags(shift, seed, throws, squeezes, period: 400)
+}
+
+// Cars that are braked at the top bunch up at the switches, which keys at random seldom make them
+// do with a green tag. This taps each car there, and checks each green tag once a second.
+fn check_green_tags(waybills: [Waybill], taps: [Taps]) {
+  var yard = Yard.new(waybills, Shift.night.headway), taps_left = copy taps, ticks = 0
+  while not yard.is_over() {
+    is_in_brake = yard.cuts.last() is some(last) and last.nose >= 14 * layout.cell
+    if ticks % 5 == 0 and is_in_brake and taps_left[yard.humped - 1] > 0 {
+      yard.squeeze(:first)
+      taps_left[yard.humped - 1] -= 1
+    }
+
+    if ticks % 20 == 0 {
+      for at, tag in arrivals(yard) {
+        if tag is some(:gentle(_)) { expect_safe_to_leave(yard, yard.cuts[at].cars[0]) }
+      }
+    }
+
+    yard.steer()
+    yard.advance()
+    ticks += 1
+  }
+}
+
+test "a green tag is safe to leave, for any two cars that part at any switch" {
+  first = Waybill { train: each(Track.a, Track.d), weight: each(Weight.all) }
+  second = Waybill { train: each(Track.all), weight: each(Weight.all) }
+  for ahead in 0..=8 {
+    for behind in 0..=8 { check_green_tags([first, second], [ahead, behind]) }
+  }
+}
+
+data Tapped { waybill: Waybill, taps: Taps }
+type Bunch = List<Tapped> where it.size <= 6
+
+test "a green tag is safe to leave, in any bunch of cars" (bunch: Bunch) {
+  check_green_tags(bunch.map(each => each.waybill), bunch.map(each => each.taps))
 }
