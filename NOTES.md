@@ -11,7 +11,7 @@
 5. No car passes through another, or through the engine at the end of its track.
 6. No car is ever lost or doubled, no broken crate is forgotten, and the list at the end of the shift tells the truth about each car.
 7. Every shift comes to an end once the brakes are left alone, and a careful player can finish it without a fault.
-8. A green tag can be trusted: if the switches are thrown in time and nothing hits the car from behind, it's coupled to an engine with nothing broken.
+8. A green tag can be trusted: a car that has one and isn't misrouted reaches its own train with nothing broken, if the switches are thrown in time and nothing hits it from behind.
 9. Caps Lock makes no difference to any key: on every screen, a capital does exactly what its small letter does there.
 10. No tag is ever shown in part, or run into another. There's a space between any two tags or crosses, and none hides a car.
 11. Only the trim engine may part coupled cars, take them back, or make room on a track.
@@ -47,7 +47,7 @@
 - The final list counts a car each time that it was pulled. A car that broke crates is listed once, in the order of its first crash, with its total and its hardest hit. The list always fits 80 by 24.
 - A shift that used a trim isn't faultless. If every train is complete and nothing broke, the last line credits the trim engine.
 - A car's tag supposes that no brake is squeezed again, that each switch is thrown for the next car as soon as it's free, and that nothing runs into the car from behind. It follows the car until it stops, along with any cars that it joins.
-- A tag is red if anything would break on the way, and then shows how fast the car itself would be going. Otherwise it's `short` unless the car would end up coupled to an engine, and a green one shows the greatest difference in speed.
+- A tag is red if anything would break on the way, and then shows how fast the car itself would be going. Otherwise it's `short` unless the car would end up coupled to an engine. If it would, the tag is `close` on a car that isn't misrouted yet but would be, and otherwise green, with the greatest difference in speed. Coupled cars go by the front one.
 - A tag begins above its car's first column, and a misrouted car's cross comes after it. One that has no room there moves sideways, as little as it can, with part of it still above its own car. Tags and crosses keep their order, and never move to another row.
 - Where there's still no room for all, whole ones are left out: crosses first, then `stuck`, and then the tag of the car that's farther from the hump. A car whose tag is left out has no cross either.
 - A tag or cross that touches nothing stays where it is, unless that would leave another car's tag out. It never moves for a cross.

@@ -36,7 +36,7 @@ Caps Lock makes no difference. A squeeze lasts a quarter of a second. A key that
 
 Each track shows its number before its name. That key sets the two switches on the way there, and leaves the third, so pressing it again undoes nothing. Every car that has yet to reach them goes the new way, even if that misroutes it. A switch can't move while a car is on it. If one had to, the radio says so and the other is still set, so press the key again once the car is clear.
 
-The tag above a car says how it will arrive if you brake it no more: `7.4!` is too fast, `3.1✓` is right, and `short` won't get there. It allows for the cars ahead, but not for one that may run into it from behind. Heavy cars (`≡`) roll farther and take more braking than medium (`=`) or light (`-`) ones, and every car needs more as its track fills. Brake late when you can, since a slow car lets the next one catch up before you can flip the switch between them.
+The tag above a car says how it will arrive if you brake it no more: `7.4!` is too fast, `3.1✓` is right, and `short` won't get there. `close` would arrive gently, but on the wrong track, since it's too close behind another car for a switch to move between them. Another tap may open the gap. A tag allows for the cars ahead, but not for one that may run into it from behind. Heavy cars (`≡`) roll farther and take more braking than medium (`=`) or light (`-`) ones, and every car needs more as its track fills. Brake late when you can, since a slow car lets the next one catch up before you can flip the switch between them.
 
 A misrouted car has a cross, `✗`. When cars are close together, their tags and crosses move aside. If there's still no room, whole ones are left out, crosses first.
 
@@ -93,7 +93,7 @@ These hold for any cars, and whatever the player does. The game moves in ticks, 
 ## What's only tested
 - The measurements, how cars roll and brake, and that a shift ends within minutes of the last key. An independent inspector follows shifts that are played at random. It works out each car's speed and each contact for itself, and checks the rules after every tick, and the list at the end.
 - That the trim engine comes to the track that it was called to, works for just three seconds, and stays away only if it's no longer needed. The inspector follows shifts with calls at random too, and works out each trim and last call for itself.
-- The tags that forecast an arrival. They come from rolling a copy of the yard, which is only proved to stop, and are compared with what really happens on shifts that are played at random.
+- The tags that forecast an arrival. They come from rolling a copy of the yard, which is only proved to stop, and are compared with what really happens on shifts that are played at random, and on bunches of cars that are braked early. On those, each car that has a green tag and isn't misrouted has to reach its own train with nothing broken, unless it's hit from behind.
 - Which tags and crosses move or are left out, which is compared with a slow search. Gathering them and the cars by row, and drawing them whole, is checked by reading back pictures of generated queues of cars and of careless shifts.
 - That each number sets the route to its own track, and only when s, w and x work, what the radio says of a route with a locked switch, and that a shift with route keys can be faultless. The inspector follows shifts with routes at random too.
 - The deal, the pace of the hump, and the radio.

@@ -7,7 +7,10 @@ import ./yard { Yard, work_left }
 // `gentle` has the greatest difference in speed at any contact that's to come. `hard` has the most
 // that the car itself will be doing at one, which tells the player how much there is to brake off.
 // The two only differ when it runs into a car that's still rolling.
-pub type Arrival = short | gentle(Speed) | hard(Speed)
+//
+// `close` takes the place of `gentle` if the car has yet to miss its turn, but will, since a car
+// ahead will keep the switch from moving.
+pub type Arrival = short | close | gentle(Speed) | hard(Speed)
 
 // There's one for each of the yard's cuts, which is none if it's at rest.
 pub fn arrivals(yard: Yard) -> List<Arrival?> {
@@ -26,6 +29,8 @@ pub fn arrivals(yard: Yard) -> List<Arrival?> {
 fn arrival(take yard: Yard, start: Size) -> Arrival {
   claim terminates
 
+  car = yard.cuts[start].cars[0]
+  is_on_course = leads_to(yard.cuts[start].line, car.train.line)
   var at = start, hardest: Speed = 0, fastest: Speed = 0
   while not yard.cuts[at].is_at_rest() {
     decreases work_left(yard)
@@ -40,7 +45,8 @@ fn arrival(take yard: Yard, start: Size) -> Arrival {
   }
 
   if hardest > walking_pace { return :hard(fastest) }
-  if yard.cuts[at].is_home() { :gentle(hardest) } else { :short }
+  if not yard.cuts[at].is_home() { return :short }
+  if is_on_course and yard.cuts[at].line != car.train.line { :close } else { :gentle(hardest) }
 }
 
 // The player is supposed to throw each switch for the next car, as soon as it's free.

@@ -30,9 +30,14 @@ fn Yard.cut_with(self, number: Int) -> Cut {
   @cuts.first_where(cut => cut.cars.any(car => car.number == number)) else panic("it isn't there")
 }
 
+fn Yard.is_misrouted(self, number: Int) -> Bool {
+  Report.new(self).misrouted.any(stray => stray.car.number == number)
+}
+
 // Plays on without the brakes until this car stops, and says how it fared. That's none if another
 // car runs into it first, which its tag doesn't try to foresee.
 fn outcome(take yard: Yard, number: Int) -> Arrival? {
+  was_misrouted = yard.is_misrouted(number)
   var hardest: Speed = 0, fastest: Speed = 0, crates = 0
   while not yard.cut_with(number).is_at_rest() {
     (before, known) = (yard.cut_with(number), yard.contacts.size)
@@ -48,7 +53,8 @@ fn outcome(take yard: Yard, number: Int) -> Arrival? {
   }
 
   if crates > 0 { return :hard(fastest) }
-  if yard.cut_with(number).is_home() { :gentle(hardest) } else { :short }
+  if not yard.cut_with(number).is_home() { return :short }
+  if yard.is_misrouted(number) and not was_misrouted { :close } else { :gentle(hardest) }
 }
 
 test "a car with the yard to itself arrives exactly as forecast, even in the middle of a squeeze" {
@@ -117,7 +123,7 @@ test "a car that will only join a stranded one, short of its train, is tagged as
 // The player leaves a car with a green tag alone, and it must then be in its own train on the final
 // list, with nothing broken. That's unless it's misrouted already, or another car runs into it.
 fn expect_safe_to_leave(take yard: Yard, car: Car) {
-  if Report.new(yard).misrouted.any(stray => stray.car == car) { return }
+  if yard.is_misrouted(car.number) { return }
   while not yard.cut_with(car.number).is_at_rest() {
     (before, known) = (yard.cut_with(car.number), yard.contacts.size)
     yard.steer()
@@ -127,6 +133,21 @@ fn expect_safe_to_leave(take yard: Yard, car: Car) {
   }
 
   expect report.train_on(yard, car.train).coupled.has(car)
+}
+
+// Checks that each tag would come true, and returns what they said.
+fn check_each_tag(yard: Yard) -> List<Arrival> {
+  var checked = List<Arrival>()
+  for at, tag in arrivals(yard) {
+    expect (tag is none) == yard.cuts[at].is_at_rest()
+    forecast = tag else continue
+    if forecast is :gentle(_) { expect_safe_to_leave(yard, yard.cuts[at].cars[0]) }
+    really = outcome(yard, yard.cuts[at].cars[0].number) else continue
+    expect forecast == really
+    checked.push(forecast)
+  }
+
+  checked
 }
 
 // How many ticks in a hundred have a key of each kind.
@@ -147,16 +168,7 @@ fn check_tags(
     if rng.below(100) < squeezes { yard.squeeze(junction) }
     if rng.below(100) < throws { _ = yard.throw(junction) }
     yard.advance()
-    if rng.below(period) != 0 { continue }
-
-    for at, tag in arrivals(yard) {
-      expect (tag is none) == yard.cuts[at].is_at_rest()
-      forecast = tag else continue
-      if forecast is :gentle(_) { expect_safe_to_leave(yard, yard.cuts[at].cars[0]) }
-      really = outcome(yard, yard.cuts[at].cars[0].number) else continue
-      expect forecast == really
-      checked.push(forecast)
-    }
+    if rng.below(period) == 0 { checked.append(check_each_tag(yard)) }
   }
 
   checked
@@ -183,8 +195,9 @@ test "every tag comes true, whatever was pressed before" (
 }
 
 // Cars that are braked at the top bunch up at the switches, which keys at random seldom make them
-// do with a green tag. This taps each car there, and checks each green tag once a second.
-fn check_green_tags(waybills: [Waybill], taps: [Taps]) {
+// do with a green tag. This taps each car there, and checks the tags once a second.
+fn check_bunch(waybills: [Waybill], taps: [Taps]) -> List<Arrival> {
+  var checked = List<Arrival>()
   var yard = Yard.new(waybills, Shift.night.headway), taps_left = copy taps, ticks = 0
   while not yard.is_over() {
     is_in_brake = yard.cuts.last() is some(last) and last.nose >= 14 * layout.cell
@@ -193,29 +206,44 @@ fn check_green_tags(waybills: [Waybill], taps: [Taps]) {
       taps_left[yard.humped - 1] -= 1
     }
 
-    if ticks % 20 == 0 {
-      for at, tag in arrivals(yard) {
-        if tag is some(:gentle(_)) { expect_safe_to_leave(yard, yard.cuts[at].cars[0]) }
-      }
-    }
-
+    if ticks % 20 == 0 { checked.append(check_each_tag(yard)) }
     yard.steer()
     yard.advance()
     ticks += 1
   }
+
+  checked
 }
 
 test "a green tag is safe to leave, for any two cars that part at any switch" {
   first = Waybill { train: each(Track.a, Track.d), weight: each(Weight.all) }
   second = Waybill { train: each(Track.all), weight: each(Weight.all) }
   for ahead in 0..=8 {
-    for behind in 0..=8 { check_green_tags([first, second], [ahead, behind]) }
+    for behind in 0..=8 { _ = check_bunch([first, second], [ahead, behind]) }
   }
+}
+
+test "a car is only tagged as close if it has to part from the car ahead" {
+  train = each(Track.c, Track.d)
+  waybills = [Waybill { train: :d, weight: :light }, Waybill { train, weight: :medium }]
+  expect check_bunch(waybills, [5, 1]).has(:close) == (train is :c)
 }
 
 data Tapped { waybill: Waybill, taps: Taps }
 type Bunch = List<Tapped> where it.size <= 6
 
 test "a green tag is safe to leave, in any bunch of cars" (bunch: Bunch) {
-  check_green_tags(bunch.map(each => each.waybill), bunch.map(each => each.taps))
+  _ = check_bunch(bunch.map(each => each.waybill), bunch.map(each => each.taps))
+}
+
+test "coupled cars go by the front one, though it will drag the other away from its train" {
+  waybills = [Waybill { train: :d, weight: :light }, Waybill { train: :a, weight: :heavy }]
+  var yard = Yard.new(waybills, 60)
+  while yard.contacts.is_empty() or arrivals(yard)[0] is some(:hard(_)) {
+    yard.squeeze(:first)
+    yard.advance()
+  }
+
+  expect yard.cuts.size == 1 and not yard.is_misrouted(2)
+  expect arrivals(yard)[0] is some(:gentle(_))
 }

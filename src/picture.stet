@@ -303,6 +303,7 @@ pub fn tag(arrival: Arrival?) -> Run {
   expected = arrival else return Run { text: "stuck", style: look.warning }
   match expected {
     :short => Run { text: "short", style: look.warning }
+    :close => Run { text: "close", style: look.warning }
     :gentle(speed) => Run { text: "{look.speed(speed)}✓", style: look.good }
     :hard(speed) => Run { text: "{look.speed(speed)}!", style: look.bad }
   }

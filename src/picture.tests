@@ -63,6 +63,10 @@ test "a car's tag follows its braking, from too fast to stuck" {
   expect draw(yard).text().contains("stuck")
 }
 
+test "a close tag has the color of a short one" {
+  expect tag(:close) == Run { ..tag(:short), text: "close" }
+}
+
 test "a misrouted car is marked" {
   var yard = one_car(:d, :light)
   yard.roll_to(21)
@@ -283,7 +287,7 @@ fn check_cuts(cuts: [Cut], arrivals: [Arrival?]) -> Size {
 type Gap = Int where 0 <= it <= 3
 type Followers = List<Track> where it.size <= 2
 type TagSpeed = Int where 0 <= it <= 12_000
-type Tagged = short | stuck | gentle(TagSpeed) | hard(TagSpeed)
+type Tagged = short | close | stuck | gentle(TagSpeed) | hard(TagSpeed)
 
 // A cut, and the number of empty columns behind it.
 data Queued { leader: Track, followers: Followers, tagged: Tagged, gap: Gap }
@@ -292,6 +296,7 @@ data Queued { leader: Track, followers: Followers, tagged: Tagged, gap: Gap }
 test "tags are whole and apart in any queue of cars" (track: Track, queue: List<Queued>) {
   arrivals: List<Arrival?> = queue.map(each => match each.tagged {
     :short => some(Arrival.short)
+    :close => some(Arrival.close)
     :stuck => none
     :gentle(speed) => some(Arrival.gentle(speed))
     :hard(speed) => some(Arrival.hard(speed))

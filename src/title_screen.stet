@@ -11,12 +11,15 @@ import ./trim
 
 pub fn show() {
   ui.column(height: :fill, gap: 1, padding: (3, 0), () => {
-    ui.styled_text([Run { text: "GENTLY DOWN THE HUMP   ", style: look.bold }] + sample_train())
-    ui.text(
-      "Freight cars are pushed over the hump, and roll free. Send each to the "
-        + "train with its letter, and slow it so that it couples at no more than "
-        + "a walking pace, which is {walking_pace / mph} mph."
-    )
+    ui.column(() => {
+      ui.styled_text([Run { text: "GENTLY DOWN THE HUMP   ", style: look.bold }] + sample_train())
+      ui.text(
+        "Freight cars are pushed over the hump, and roll free. Send each to the "
+          + "train with its letter, and slow it so that it couples at no more than "
+          + "a walking pace, which is {walking_pace / mph} mph."
+      )
+    })
+
     ui.column(() => {
       control(
         Track.all.map(track => look.route_key(track)),
@@ -45,6 +48,7 @@ pub fn show() {
       legend(picture.tag(:hard(7200)), "too fast, and crates will break")
       legend(picture.tag(:gentle(3100)), "just right, so leave it be")
       legend(picture.tag(:short), "too slow to reach its train")
+      legend(picture.tag(:close), "too close to the car ahead for a switch to move between them")
       legend(picture.tag(none), "stranded: the trim engine can shove it home")
       legend(picture.cross, "misrouted: a trim pulls it, and all behind it, back to the hump")
       ui.label("Heavy cars ≡ need more braking than light ones -, and tracks fill up.")

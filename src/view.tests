@@ -661,7 +661,7 @@ test "a car that's too close behind another for the switch to move is tagged as 
   expect desk.tag_of(1).contains("short")
   for _ in 0..=120 {
     expect desk.tag_of(2).contains("close")
-    desk.press("3")
+    if desk.yard().is_locked(:lower) { desk.press("3") }
     desk.wait(tick)
   }
 
@@ -697,4 +697,10 @@ test "a green tag doesn't allow for a hit from behind" {
   }
 
   expect desk.tag_of(1).contains("5.2!")
+}
+
+test "the title explains a close tag" {
+  var desk = Desk.at_title()
+  expect desk.screen()
+    .contains("close   too close to the car ahead for a switch to move between them")
 }
