@@ -704,3 +704,24 @@ test "the title explains a close tag" {
   expect desk.screen()
     .contains("close   too close to the car ahead for a switch to move between them")
 }
+
+// The numbers on the marks for broken crates, row by row.
+fn Desk.marks(edit self) -> List<Int> {
+  @screen().split('*').list()[1..].map(rest => {
+    rest[..rest.bytes.find_where(byte => not byte.is_digit()) else rest.size].to_int()
+      else panic("a mark has no number")
+  })
+}
+
+test "a crash on the way to Cedar is added to the mark of one on the way to Alder" {
+  var desk = Desk.playing(:night, 7)
+  desk.skip_to_the_end()
+  _ = desk.screen()
+  desk.press("a")
+  desk.wait(3s)
+  desk.press("3")
+  desk.skip_to_the_end()
+  expect desk.screen().contains("Last call") and desk.screen().contains("Crates broken 132")
+  expect desk.marks().sum() == 132
+  expect desk.screen().lines()[10..13].any(row => row.contains("*9"))
+}
