@@ -1,6 +1,7 @@
 import random
 import ./cut { Weight }
 import ./game { Game }
+import ./layout { Switches }
 import ./shift { Shift }
 import ./yard { Waybill }
 
@@ -147,6 +148,99 @@ test "marks for crates that would cover each other are added up, and others stay
   draw_broken_crates(edit frame, crashes)
   expect frame.text().lines()[3].words().filter(word => word.starts_with("*"))
     == ["*15", "*10", "*5", "*10"]
+}
+
+// A mark for broken crates, as it's read from a picture.
+data Seen { column: Int, row: Int, crates: Int }
+
+fn Seen.end(self) -> Int { @column + "*{@crates}".size }
+
+// Every star has to have a number.
+fn marks_in(cells: [List<Char>]) -> List<Seen> {
+  var seen = List<Seen>()
+  for row, chars in cells {
+    for column, char in chars {
+      if char != '*' { continue }
+      rest = chars[column + 1..]
+      digits = rest[..rest.find_where(each => not each.is_digit()) else rest.size]
+      crates = digits.map(each => "{each}").join("").to_int() else panic("a mark has no number")
+      seen.push(Seen { column, row, crates })
+    }
+  }
+
+  seen
+}
+
+// The picture of a yard that has no cars.
+fn empty_yard(switches: Switches) -> Frame {
+  var yard = Yard.new([], 100)
+  for junction in Junction.all {
+    if switches.side(junction) is :down { expect yard.throw(junction) }
+  }
+
+  draw(yard)
+}
+
+// Marks these crashes on the picture, and reads them back. They have to add up, and be all that has
+// changed.
+fn check_marks(take frame: Frame, contacts: [Contact]) -> List<Seen> {
+  bare = cells_of(frame)
+  draw_broken_crates(edit frame, contacts)
+  var cells = cells_of(frame)
+  seen = marks_in(cells)
+  expect seen.sum(mark => mark.crates) == contacts.sum(contact => contact.crates())
+  for mark in seen {
+    for column in mark.column..mark.end() { cells[mark.row][column] = ' ' }
+  }
+
+  expect cells == bare
+  seen
+}
+
+// A crash at this column of the route to a track.
+fn crash_at(track: Track, column: Int, crates: Int) -> Contact {
+  route = Switches {
+    first: if track is :a | :b { :up } else { :down },
+    upper: if track is :a { :up } else { :down },
+    lower: if track is :c { :up } else { :down },
+  }
+
+  Contact {
+    car: Car { number: 1, train: track, weight: :light },
+    closing_speed: 4000 + 1000 * crates,
+    line: route.follow(:lead, column * cell),
+    position: column * cell,
+  }
+}
+
+test "the marks of any two crashes by a switch add up, whichever tracks they were on the way to" {
+  side = each(Side.all)
+  frame = empty_yard(Switches { first: side, upper: side, lower: side })
+  (first, second, switch) =
+    each((Track.a, Track.c, 22), (Track.a, Track.b, 37), (Track.c, Track.d, 37))
+  crates = each(5, 12)
+  for one in switch - 2..switch + 8 {
+    for other in switch - 2..switch + 8 {
+      _ = check_marks(frame, [crash_at(first, one, crates), crash_at(second, other, 4)])
+    }
+  }
+}
+
+type Column = Int where 10 <= it <= 72
+type Offset = Int where 0 <= it <= 8
+type Crates = Int where 1 <= it <= 12
+data Crash { track: Track, offset: Offset, crates: Crates }
+
+// The same crashes are tried by each switch, and at one other place.
+test "the marks add up to the crates broken, in any heap of crashes" (
+  switches: Switches,
+  crashes: List<Crash>,
+  elsewhere: Column,
+) {
+  for start in [20, 35, elsewhere] {
+    contacts = crashes.map(each => crash_at(each.track, min(start + each.offset, 72), each.crates))
+    _ = check_marks(empty_yard(switches), contacts)
+  }
 }
 
 // Cars for these trains, of which the first begins at this column.
