@@ -174,6 +174,13 @@ fn draw_trim_engine(edit frame: Frame, yard: Yard, track: Track) {
   frame.append("▙", look.warning)
 }
 
+// Some cells in one row of the picture.
+data Span { column: Int, row: Int, width: Int }
+
+fn Span.overlaps(self, other: Span) -> Bool {
+  @row == other.row and @column < other.column + other.width and other.column < @column + @width
+}
+
 // Broken crates that are shown by one mark. One of a single digit begins at `column`, and a longer
 // one may reach out to either side of that.
 data Spill { line: Line, column: Int, crates: Int }
@@ -182,13 +189,15 @@ fn Spill.mark(self) -> Text { "*{@crates}" }
 
 fn Spill.reach(self) -> Int { @mark().size - 2 }
 
-fn Spill.may_overlap(self, other: Spill) -> Bool {
-  @line == other.line and (@column - other.column).abs() < 2 + @reach() + other.reach()
+// By a switch, the marks of different lines can be given the same space.
+fn Spill.may_overlap(self, other: Spill, drawn: [List<Char>]) -> Bool {
+  (@column - other.column).abs() < 2 + @reach() + other.reach()
+    and (@line == other.line or space_for(self, drawn).overlaps(space_for(other, drawn)))
 }
 
 // Cars often crash on the same spot after a trim, so marks that would cover each other are added
 // up.
-fn spills_from(contacts: [Contact]) -> List<Spill> {
+fn spills_from(contacts: [Contact], drawn: [List<Char>]) -> List<Spill> {
   var spills = List<Spill>()
   for contact in contacts.filter(each => each.crates() > 0) {
     var spill = Spill {
@@ -197,7 +206,7 @@ fn spills_from(contacts: [Contact]) -> List<Spill> {
       crates: contact.crates(),
     }
 
-    while spills.find_where(other => other.may_overlap(spill)) is some(at) {
+    while spills.find_where(other => other.may_overlap(spill, drawn)) is some(at) {
       earlier = spills.remove(at)
       spill = Spill { ..earlier, crates: earlier.crates + spill.crates }
     }
@@ -212,19 +221,20 @@ fn spills_from(contacts: [Contact]) -> List<Spill> {
 // labels.
 fn draw_broken_crates(edit frame: Frame, contacts: [Contact]) {
   drawn = frame.text().lines().map(row => row.pad_end(columns).char_list())
-  for spill in spills_from(contacts) {
-    (column, row) = space_for(spill, drawn)
-    frame.put(column, row, spill.mark(), look.bad)
+  for spill in spills_from(contacts, drawn) {
+    space = space_for(spill, drawn)
+    frame.put(space.column, space.row, spill.mark(), look.bad)
   }
 }
 
-fn space_for(spill: Spill, drawn: [List<Char>]) -> (Int, Int) {
+fn space_for(spill: Spill, drawn: [List<Char>]) -> Span {
+  width = spill.mark().size
   var row = row_at(spill.line, spill.column)
   loop {
     row += 1
     for column in spill.column - spill.reach()..=spill.column {
-      if drawn[row][column..column + spill.mark().size].all(char => char == ' ') {
-        return (column, row)
+      if drawn[row][column..column + width].all(char => char == ' ') {
+        return Span { column, row, width }
       }
     }
   }
