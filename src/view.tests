@@ -725,3 +725,23 @@ test "a crash on the way to Cedar is added to the mark of one on the way to Alde
   expect desk.marks().sum() == 132
   expect desk.screen().lines()[10..13].any(row => row.contains("*9"))
 }
+
+test "a mark for broken crates is left out while a tag, a car or a cross is in its way" {
+  var desk = Desk.playing(:day, 1)
+  desk.press("4")
+  desk.wait(23s)
+  desk.tap("j", 8)
+  var now = 25s
+  for (time, shown) in [
+    (31_900ms, "  2.9✓"),
+    (32_200ms, "*2\u{2572}2.9✓"),
+    (32_500ms, "[A=]2.9✓"),
+    (32_800ms, "  ✗  2.9✓"),
+    (33s, "*2 ✗  2.9✓"),
+    (34s, "*2\u{2572}   ✗  2.9✓"),
+  ] {
+    desk.wait(time - now)
+    now = time
+    expect desk.screen().lines()[12].starts_with(" Next over the hump    {shown}")
+  }
+}
