@@ -96,7 +96,7 @@ test "crates that break beside a brake don't hide its key" {
 }
 
 fn cells_of(frame: Frame) -> List<List<Char>> {
-  frame.text().lines().map(row => row.pad_end(columns).char_list())
+  frame.text().split('\n').map(row => row.pad_end(columns).char_list())
 }
 
 // A crash can't be staged at every spot, so the mark is drawn on the picture of an empty yard.
@@ -485,4 +485,77 @@ test "the trim engine and its marks hide nothing, on careless night shifts" {
   }
 
   expect engine_rows.has_all(Set.of([0, 2, 6, 10, 14]))
+}
+
+// Reads back a whole picture. It has just those marks of an empty yard that nothing is in the way
+// of, and the tags and crosses that it would have with no marks. Returns how many are left out.
+fn check_marks_among_cars(yard: Yard, engine: Engine) -> Int {
+  cells = cells_of(draw(yard, engine))
+  var frame = Frame.new((columns, rows))
+  draw_cuts(edit frame, yard.cuts, forecast.arrivals(yard))
+  var tags = cells_of(frame), covered = Set<(Int, Int)>()
+  for cut in yard.cuts {
+    for place in 0..cut.cars.size {
+      (column, row) = car_cell(cut.line, cut.nose_of(place))
+      for at in column..column + 4 {
+        covered.add((at, row))
+        tags[row][at] = ' '
+      }
+    }
+  }
+
+  for row, chars in cells {
+    for at, char in chars {
+      if char == '▟' {
+        covered.extend(List.filled_by(trim_engine_width, each => (at + each, row)))
+      }
+
+      expect tags[row][at] == ' ' or tags[row][at] == char
+    }
+  }
+
+  var shown = List<Seen>(), left_out = 0
+  for mark in check_marks(empty_yard(yard.switches), yard.contacts) {
+    own = List.filled_by(mark.end() - mark.column, each => mark.column + each)
+    is_clear = tags[mark.row][mark.column - 1..mark.end() + 1].all(char => char == ' ')
+    if is_clear and not own.any(at => covered.has((at, mark.row))) {
+      shown.push(mark)
+    } else {
+      expect own.all(at => covered.has((at, mark.row)) or cells[mark.row][at] == tags[mark.row][at])
+      left_out += 1
+    }
+  }
+
+  expect marks_in(cells) == shown
+  left_out
+}
+
+// How many ticks in a hundred have a key of each kind.
+type Rate = Int where 0 <= it <= 40
+
+// Returns how many times a mark was left out of a picture.
+fn check_careless_night(seed: u64, throws: Rate, squeezes: Rate, period: Size) -> Int {
+  var game = Game.new(:night, seed), rng = random.new(seed), left_out = 0
+  while not game.is_over() {
+    junction = Junction.all[rng.below(3)]
+    if game.yard.humped < game.yard.cars.size and rng.below(100) < squeezes {
+      game.squeeze(junction)
+    }
+
+    if rng.below(100) < throws { game.throw(junction) }
+    if game.is_last_call() { game.call(Track.all[rng.below(4)]) }
+    game.advance()
+    if rng.below(period) == 0 { left_out += check_marks_among_cars(game.yard, game.engine) }
+  }
+
+  left_out
+}
+
+test "each mark is whole or left out on careless night shifts, and no tag gives way to one" {
+  (seed, throws, squeezes) = each((7, 0, 0), (7, 2, 15), (8, 5, 30), (9, 1, 40))
+  expect check_careless_night(u64(seed), throws, squeezes, period: 20) > 0
+}
+
+test "and so it is whatever is pressed" (seed: u64, throws: Rate, squeezes: Rate) {
+  _ = check_careless_night(seed, throws, squeezes, period: 200)
 }
