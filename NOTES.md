@@ -20,6 +20,7 @@
 14. A car has at most one contact on each trip.
 15. A route key never turns a switch away from its track, and never moves the switch that isn't on the way there.
 16. A route key changes no brake, trim or countdown.
+17. No mark for broken crates is ever shown in part, or run into a tag or cross. Counting those that are left out for the moment, the marks add up to the crates broken.
 
 ## Other rules
 - A throw of a locked switch is refused, and isn't kept for later.
@@ -44,6 +45,7 @@
 - If the shift would end while a trim is left and a track needs one, a last call first counts down ten seconds. An accepted call cancels it, and a later one starts from ten. Enter ends it at once, and does nothing at other times, or in a pause.
 - The cars that the engine will pull are marked from the moment that it's called. While it works, it's drawn behind the track's last car, or beside the track's key if there's no room there.
 - Marks for broken crates that would cover each other, as they often would after a trim, are added up into one, whichever tracks their cars were bound for.
+- A mark for broken crates is left out while a car or the trim engine would cover any of it, or a tag or cross would cover or touch it. It may touch cars, rails, labels and other marks. Tags and crosses never move or go missing for one.
 - The final list counts a car each time that it was pulled. A car that broke crates is listed once, in the order of its first crash, with its total and its hardest hit. The list always fits 80 by 24.
 - A shift that used a trim isn't faultless. If every train is complete and nothing broke, the last line credits the trim engine.
 - A car's tag supposes that no brake is squeezed again, that each switch is thrown for the next car as soon as it's free, and that nothing runs into the car from behind. It follows the car until it stops, along with any cars that it joins.

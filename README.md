@@ -40,6 +40,8 @@ The tag above a car says how it will arrive if you brake it no more: `7.4!` is t
 
 A misrouted car has a cross, `✗`. When cars are close together, their tags and crosses move aside. If there's still no room, whole ones are left out, crosses first.
 
+A mark such as `*2` shows how many crates broke at that spot. It's left out while something is in its way, and then comes back.
+
 The trim engine puts mistakes right, three times a shift. A track shows its key, such as `a trim`, when it has a misrouted car or a stranded one, which is tagged `stuck`. A call stops the hump, and once every car is at rest, the engine works for three seconds. It shoves home the cars before the first stray, and pulls that stray and all behind it, which are marked like `«B=«`, back to be humped again. If the shift would end while a trim could still help, a last call first counts down ten seconds.
 
 The shift ends with a list of the trains completed, the trims used, the cars pulled, the cars still misrouted or stranded, and the crates broken. A shift that used a trim isn't faultless. A train is complete when all of its cars are coupled to its engine, with no stray among them.
@@ -95,8 +97,9 @@ These hold for any cars, and whatever the player does. The game moves in ticks, 
 - That the trim engine comes to the track that it was called to, works for just three seconds, and stays away only if it's no longer needed. The inspector follows shifts with calls at random too, and works out each trim and last call for itself.
 - The tags that forecast an arrival. They come from rolling a copy of the yard, which is only proved to stop, and are compared with what really happens on shifts that are played at random, and on bunches of cars that are braked early. On those, each car that has a green tag and isn't misrouted has to reach its own train with nothing broken, unless it's hit from behind.
 - Which tags and crosses move or are left out, which is compared with a slow search. Gathering them and the cars by row, and drawing them whole, is checked by reading back pictures of generated queues of cars and of careless shifts.
+- The marks for broken crates. They're read back from pictures of generated crashes, where they have to add up, and of careless shifts, where each has to be whole, or left out just when something is in its way.
 - That each number sets the route to its own track, and only when s, w and x work, what the radio says of a route with a locked switch, and that a shift with route keys can be faultless. The inspector follows shifts with routes at random too.
 - The deal, the pace of the hump, and the radio.
 - That a shift can be won. A simulated player who presses four keys a second finishes without a fault on 20 fixed deals of each shift, on generated ones, and on lopsided ones.
 - That Caps Lock makes no difference. Every capital is compared with its small letter on every screen.
-- The screens and the keys, including the trim engine and its marks, the marks for broken crates, that a pause stops the engine and the last call, each train's tally, the order of the entries and the advice in the final list. That list is compared word by word at 80 by 24, for careless night shifts and for the worst mix of faults that a shift could have in four trips, which leaves no row to spare.
+- The screens and the keys, including the trim engine and its marks, that a pause stops the engine and the last call, each train's tally, the order of the entries and the advice in the final list. That list is compared word by word at 80 by 24, for careless night shifts and for the worst mix of faults that a shift could have in four trips, which leaves no row to spare.

@@ -37,13 +37,33 @@ pub fn draw(yard: Yard, engine: Engine = :idle) -> Frame {
   }
 
   for track in Track.all { draw_engine(edit frame, report.train_on(yard, track)) }
-  draw_broken_crates(edit frame, yard.contacts)
+  backdrop = cells_of(frame)
   draw_waiting(edit frame, yard)
-  draw_cuts(edit frame, yard.cuts, forecast.arrivals(yard))
+  tags = draw_cuts(edit frame, yard.cuts, forecast.arrivals(yard))
   for track in Track.all { draw_trim_key(edit frame, yard, track, engine) }
   if engine.track() is some(track) { mark_cars_to_pull(edit frame, yard, track) }
   if engine is :working(track, _) { draw_trim_engine(edit frame, yard, track) }
+  draw_broken_crates(edit frame, yard.contacts, backdrop, tags)
   frame
+}
+
+fn cells_of(frame: Frame) -> List<List<Char>> {
+  frame.text().split('\n').map(row => row.pad_end(columns).char_list())
+}
+
+// Some cells in one row of the picture.
+data Span { column: Int, row: Int, width: Int }
+
+fn Span.overlaps(self, other: Span) -> Bool {
+  @row == other.row and @column < other.column + other.width and other.column < @column + @width
+}
+
+fn Span.touches(self, other: Span) -> Bool {
+  other.overlaps(Span { ..self, column: @column - 1, width: @width + 2 })
+}
+
+fn Span.is_blank_in(self, cells: [List<Char>]) -> Bool {
+  cells[@row][@column..@column + @width].all(char => char == ' ')
 }
 
 // How many rows each branch moves away from its switch.
@@ -174,13 +194,6 @@ fn draw_trim_engine(edit frame: Frame, yard: Yard, track: Track) {
   frame.append("▙", look.warning)
 }
 
-// Some cells in one row of the picture.
-data Span { column: Int, row: Int, width: Int }
-
-fn Span.overlaps(self, other: Span) -> Bool {
-  @row == other.row and @column < other.column + other.width and other.column < @column + @width
-}
-
 // Broken crates that are shown by one mark. One of a single digit begins at `column`, and a longer
 // one may reach out to either side of that.
 data Spill { line: Line, column: Int, crates: Int }
@@ -190,14 +203,14 @@ fn Spill.mark(self) -> Text { "*{@crates}" }
 fn Spill.reach(self) -> Int { @mark().size - 2 }
 
 // By a switch, the marks of different lines can be given the same space.
-fn Spill.may_overlap(self, other: Spill, drawn: [List<Char>]) -> Bool {
+fn Spill.may_overlap(self, other: Spill, backdrop: [List<Char>]) -> Bool {
   (@column - other.column).abs() < 2 + @reach() + other.reach()
-    and (@line == other.line or space_for(self, drawn).overlaps(space_for(other, drawn)))
+    and (@line == other.line or space_for(self, backdrop).overlaps(space_for(other, backdrop)))
 }
 
 // Cars often crash on the same spot after a trim, so marks that would cover each other are added
 // up.
-fn spills_from(contacts: [Contact], drawn: [List<Char>]) -> List<Spill> {
+fn spills_from(contacts: [Contact], backdrop: [List<Char>]) -> List<Spill> {
   var spills = List<Spill>()
   for contact in contacts.filter(each => each.crates() > 0) {
     var spill = Spill {
@@ -206,7 +219,7 @@ fn spills_from(contacts: [Contact], drawn: [List<Char>]) -> List<Spill> {
       crates: contact.crates(),
     }
 
-    while spills.find_where(other => other.may_overlap(spill, drawn)) is some(at) {
+    while spills.find_where(other => other.may_overlap(spill, backdrop)) is some(at) {
       earlier = spills.remove(at)
       spill = Spill { ..earlier, crates: earlier.crates + spill.crates }
     }
@@ -217,25 +230,32 @@ fn spills_from(contacts: [Contact], drawn: [List<Char>]) -> List<Spill> {
   spills
 }
 
-// They stay beside the track where they fell, in the first space below it that's free of rails and
-// labels.
-fn draw_broken_crates(edit frame: Frame, contacts: [Contact]) {
-  drawn = frame.text().lines().map(row => row.pad_end(columns).char_list())
-  for spill in spills_from(contacts, drawn) {
-    space = space_for(spill, drawn)
-    frame.put(space.column, space.row, spill.mark(), look.bad)
+// These go on last, so that nothing can cover a part of one. A mark is left out while anything has
+// been drawn in its space, or it would run into one of the tags and crosses.
+fn draw_broken_crates(
+  edit frame: Frame,
+  contacts: [Contact],
+  backdrop: [List<Char>],
+  tags: [Span],
+) {
+  cells = cells_of(frame)
+  for spill in spills_from(contacts, backdrop) {
+    space = space_for(spill, backdrop)
+    if space.is_blank_in(cells) and not tags.any(each => each.touches(space)) {
+      frame.put(space.column, space.row, spill.mark(), look.bad)
+    }
   }
 }
 
-fn space_for(spill: Spill, drawn: [List<Char>]) -> Span {
-  width = spill.mark().size
+// Crates stay beside the track where they fell, in the first space below it that's free of the
+// backdrop's rails and labels.
+fn space_for(spill: Spill, backdrop: [List<Char>]) -> Span {
   var row = row_at(spill.line, spill.column)
   loop {
     row += 1
     for column in spill.column - spill.reach()..=spill.column {
-      if drawn[row][column..column + width].all(char => char == ' ') {
-        return Span { column, row, width }
-      }
+      space = Span { column, row, width: spill.mark().size }
+      if space.is_blank_in(backdrop) { return space }
     }
   }
 }
@@ -261,8 +281,9 @@ fn draw_car(edit frame: Frame, car: Car, line: Line, nose: Int) {
   frame.put_row(column, row, [look.car(car)])
 }
 
-// The cars go on last, so that the space before a cross can't hide one.
-fn draw_cuts(edit frame: Frame, cuts: [Cut], arrivals: [Arrival?]) {
+// The cars go on last, so that the space before a cross can't hide one. Returns where the tags and
+// crosses are.
+fn draw_cuts(edit frame: Frame, cuts: [Cut], arrivals: [Arrival?]) -> List<Span> {
   var marks_by_row = List.filled(rows, List<Mark>()), cars_by_row = List.filled(rows, List<Int>())
   for at, cut in cuts {
     for place in 0..cut.cars.size {
@@ -272,13 +293,22 @@ fn draw_cuts(edit frame: Frame, cuts: [Cut], arrivals: [Arrival?]) {
     }
   }
 
+  var tags = List<Span>()
   for row, in_row in marks_by_row {
-    draw_marks(edit frame, row, marks.arrange(in_row.sorted_by(mark => mark.car), cars_by_row[row]))
+    placed = marks.arrange(in_row.sorted_by(mark => mark.car), cars_by_row[row])
+    draw_marks(edit frame, row, placed)
+    tags.append(placed.map(each => span_of(each, row)))
   }
 
   for cut in cuts {
     for place, car in cut.cars { draw_car(edit frame, car, cut.line, cut.nose_of(place)) }
   }
+
+  tags
+}
+
+fn span_of(placed: Placed, row: Int) -> Span {
+  Span { column: placed.column, row, width: placed.end() - placed.column }
 }
 
 // Above a cut goes how it's going to arrive, and above each misrouted car a cross.

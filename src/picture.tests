@@ -95,8 +95,9 @@ test "crates that break beside a brake don't hide its key" {
   expect draw(yard).text().contains("*{yard.contacts[0].crates()}")
 }
 
-fn cells_of(frame: Frame) -> List<List<Char>> {
-  frame.text().split('\n').map(row => row.pad_end(columns).char_list())
+// For a picture that has no cars in the yard.
+fn draw_crashes(edit frame: Frame, contacts: [Contact]) {
+  draw_broken_crates(edit frame, contacts, cells_of(frame), [])
 }
 
 // A crash can't be staged at every spot, so the mark is drawn on the picture of an empty yard.
@@ -116,7 +117,7 @@ test "a crash anywhere is marked close by, and covers nothing" {
     car = Car { number: 1, train: :a, weight: :light }
     var frame = draw(yard)
     crash = Contact { car, closing_speed: 7000, line, position: column * cell }
-    draw_broken_crates(edit frame, List.filled(crashes, crash))
+    draw_crashes(edit frame, List.filled(crashes, crash))
 
     var added = ""
     for row, chars in cells_of(frame) {
@@ -145,7 +146,7 @@ test "marks for crates that would cover each other are added up, and others stay
   })
 
   var frame = draw(one_car(:a, :light))
-  draw_broken_crates(edit frame, crashes)
+  draw_crashes(edit frame, crashes)
   expect frame.text().lines()[3].words().filter(word => word.starts_with("*"))
     == ["*15", "*10", "*5", "*10"]
 }
@@ -185,7 +186,7 @@ fn empty_yard(switches: Switches) -> Frame {
 // changed.
 fn check_marks(take frame: Frame, contacts: [Contact]) -> List<Seen> {
   bare = cells_of(frame)
-  draw_broken_crates(edit frame, contacts)
+  draw_crashes(edit frame, contacts)
   var cells = cells_of(frame)
   seen = marks_in(cells)
   expect seen.sum(mark => mark.crates) == contacts.sum(contact => contact.crates())
@@ -252,7 +253,7 @@ fn cut_at(line: Line, column: Int, trains: [Track]) -> Cut {
 // Draws cuts with the tags that are given, and nothing else. Returns the rows that aren't empty.
 fn staged(from_column: Int, cuts: [Cut], arrivals: [Arrival?]) -> List<Text> {
   var frame = Frame.new((columns, rows))
-  draw_cuts(edit frame, cuts, arrivals)
+  _ = draw_cuts(edit frame, cuts, arrivals)
   frame.text().lines().filter(row => not row.is_blank()).map(row => "{row[from_column..]}")
 }
 
@@ -341,7 +342,7 @@ fn expect_car(cells: [List<Char>], car: Car, line: Line, nose: Int) {
 fn check_cuts(cuts: [Cut], arrivals: [Arrival?]) -> Size {
   var frame = Frame.new((columns, rows)), shown = 0
   for row in 0..rows { frame.put(0, row, "{scenery}".repeat(columns), look.plain) }
-  draw_cuts(edit frame, cuts, arrivals)
+  _ = draw_cuts(edit frame, cuts, arrivals)
 
   var cells = cells_of(frame)
   for cut in cuts {
@@ -492,7 +493,7 @@ test "the trim engine and its marks hide nothing, on careless night shifts" {
 fn check_marks_among_cars(yard: Yard, engine: Engine) -> Int {
   cells = cells_of(draw(yard, engine))
   var frame = Frame.new((columns, rows))
-  draw_cuts(edit frame, yard.cuts, forecast.arrivals(yard))
+  _ = draw_cuts(edit frame, yard.cuts, forecast.arrivals(yard))
   var tags = cells_of(frame), covered = Set<(Int, Int)>()
   for cut in yard.cuts {
     for place in 0..cut.cars.size {
