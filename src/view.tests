@@ -1,5 +1,5 @@
 // A Session runs the view with no terminal.
-import ./cut { is_in_brake, tick }
+import ./cut { Car, is_in_brake, tick }
 import ./forecast
 import ./game { Game }
 import ./layout { Line, Switches, Track }
@@ -744,4 +744,24 @@ test "a mark for broken crates is left out while a tag, a car or a cross is in i
     now = time
     expect desk.screen().lines()[12].starts_with(" Next over the hump    {shown}")
   }
+}
+
+test "the box of a pause leaves no part of a mark showing" {
+  var seed: u64 = 0
+  while Shift.day.deal(seed).cars[0] != Car { number: 1, train: :a, weight: :heavy } { seed += 1 }
+  var desk = Desk.playing(:day, seed)
+  desk.press("3")
+  for _ in 0..2 {
+    desk.skip_to_the_end()
+    _ = desk.screen()
+    desk.press("c")
+    desk.wait(3s)
+  }
+
+  desk.skip_to_the_end()
+  expect desk.screen().lines()[12].contains("*12✗ mixed")
+  desk.press(" ")
+  expect desk.screen().lines()[12].contains("╯  ✗ mixed")
+  desk.press(" ")
+  expect desk.screen().lines()[12].contains("*12✗ mixed")
 }
