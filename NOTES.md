@@ -46,6 +46,7 @@
 - The cars that the engine will pull are marked from the moment that it's called. While it works, it's drawn behind the track's last car, or beside the track's key if there's no room there.
 - Marks for broken crates that would cover each other, as they often would after a trim, are added up into one, whichever tracks their cars were bound for.
 - A mark for broken crates is left out while a car or the trim engine would cover any of it, or a tag or cross would cover or touch it. It may touch cars, rails, labels and other marks. Tags and crosses never move or go missing for one.
+- In a pause, a tag or a mark for broken crates is left out if the box would cover any of it.
 - The final list counts a car each time that it was pulled. A car that broke crates is listed once, in the order of its first crash, with its total and its hardest hit. The list always fits 80 by 24.
 - A shift that used a trim isn't faultless. If every train is complete and nothing broke, the last line credits the trim engine.
 - A car's tag supposes that no brake is squeezed again, that each switch is thrown for the next car as soon as it's free, and that nothing runs into the car from behind. It follows the car until it stops, along with any cars that it joins.

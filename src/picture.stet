@@ -28,7 +28,9 @@ const live_rail = Style { bold: true }
 const idle_rail = Style { color: :numbered(240) }
 const grass = Style { color: :green, dim: true }
 
-pub fn draw(yard: Yard, engine: Engine = :idle) -> Frame {
+// `covered` has the cells that something will be put on top of. A tag or a mark that reaches in
+// there is left out, so that no part of one can stick out.
+pub fn draw(yard: Yard, engine: Engine = :idle, covered: [Span] = []) -> Frame {
   var frame = Frame.new((columns, rows))
   draw_rails(edit frame, yard)
   for junction in Junction.all {
@@ -39,11 +41,12 @@ pub fn draw(yard: Yard, engine: Engine = :idle) -> Frame {
   for track in Track.all { draw_engine(edit frame, report.train_on(yard, track)) }
   backdrop = cells_of(frame)
   draw_waiting(edit frame, yard)
-  tags = draw_cuts(edit frame, yard.cuts, forecast.arrivals(yard))
+  tags = draw_cuts(edit frame, yard.cuts, forecast.arrivals(yard), covered)
   for track in Track.all { draw_trim_key(edit frame, yard, track, engine) }
   if engine.track() is some(track) { mark_cars_to_pull(edit frame, yard, track) }
   if engine is :working(track, _) { draw_trim_engine(edit frame, yard, track) }
-  draw_broken_crates(edit frame, yard.contacts, backdrop, tags)
+  kept_clear = tags.map(each => each.widened()) + covered
+  draw_broken_crates(edit frame, yard.contacts, backdrop, kept_clear)
   frame
 }
 
@@ -52,15 +55,16 @@ fn cells_of(frame: Frame) -> List<List<Char>> {
 }
 
 // Some cells in one row of the picture.
-data Span { column: Int, row: Int, width: Int }
+pub data Span { column: Int, row: Int, width: Int }
 
 fn Span.overlaps(self, other: Span) -> Bool {
   @row == other.row and @column < other.column + other.width and other.column < @column + @width
 }
 
-fn Span.touches(self, other: Span) -> Bool {
-  other.overlaps(Span { ..self, column: @column - 1, width: @width + 2 })
-}
+fn Span.is_clear_of(self, others: [Span]) -> Bool { not others.any(other => @overlaps(other)) }
+
+// With the cell at either end, where anything else would run into it.
+fn Span.widened(self) -> Span { Span { ..self, column: @column - 1, width: @width + 2 } }
 
 fn Span.is_blank_in(self, cells: [List<Char>]) -> Bool {
   cells[@row][@column..@column + @width].all(char => char == ' ')
@@ -231,17 +235,17 @@ fn spills_from(contacts: [Contact], backdrop: [List<Char>]) -> List<Spill> {
 }
 
 // These go on last, so that nothing can cover a part of one. A mark is left out while anything has
-// been drawn in its space, or it would run into one of the tags and crosses.
+// been drawn in its space, or any of that is to be kept clear.
 fn draw_broken_crates(
   edit frame: Frame,
   contacts: [Contact],
   backdrop: [List<Char>],
-  tags: [Span],
+  kept_clear: [Span],
 ) {
   cells = cells_of(frame)
   for spill in spills_from(contacts, backdrop) {
     space = space_for(spill, backdrop)
-    if space.is_blank_in(cells) and not tags.any(each => each.touches(space)) {
+    if space.is_blank_in(cells) and space.is_clear_of(kept_clear) {
       frame.put(space.column, space.row, spill.mark(), look.bad)
     }
   }
@@ -283,7 +287,12 @@ fn draw_car(edit frame: Frame, car: Car, line: Line, nose: Int) {
 
 // The cars go on last, so that the space before a cross can't hide one. Returns where the tags and
 // crosses are.
-fn draw_cuts(edit frame: Frame, cuts: [Cut], arrivals: [Arrival?]) -> List<Span> {
+fn draw_cuts(
+  edit frame: Frame,
+  cuts: [Cut],
+  arrivals: [Arrival?],
+  covered: [Span] = [],
+) -> List<Span> {
   var marks_by_row = List.filled(rows, List<Mark>()), cars_by_row = List.filled(rows, List<Int>())
   for at, cut in cuts {
     for place in 0..cut.cars.size {
@@ -296,7 +305,7 @@ fn draw_cuts(edit frame: Frame, cuts: [Cut], arrivals: [Arrival?]) -> List<Span>
   var tags = List<Span>()
   for row, in_row in marks_by_row {
     placed = marks.arrange(in_row.sorted_by(mark => mark.car), cars_by_row[row])
-    draw_marks(edit frame, row, placed)
+    draw_marks(edit frame, row, placed.filter(each => span_of(each, row).is_clear_of(covered)))
     tags.append(placed.map(each => span_of(each, row)))
   }
 

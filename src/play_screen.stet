@@ -11,10 +11,11 @@ import ./picture
 import ./report { Report }
 import ./trim { Refusal }
 
-pub fn show(game: Game) {
+// `covered` has the cells of the picture that are under a dialog.
+pub fn show(game: Game, covered: [picture.Span]) {
   score_line(game)
   ui.canvas(height: :fixed(picture.rows), (edit frame) => {
-    frame.put_frame(0, 0, picture.draw(game.yard, game.engine))
+    frame.put_frame(0, 0, picture.draw(game.yard, game.engine, covered))
     frame.put_row(1, 0, trim_line(game))
   })
 

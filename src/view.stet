@@ -9,6 +9,8 @@ import ./shift { Shift }
 import ./title_screen
 
 const screen_rows = 24
+const pause_width = 60
+const pause_height = 3
 
 // This runs again after every key or timer, so change the state only inside a handler, such as
 // `if keys.is_pressed(…)` or `if ui.every(…)`.
@@ -16,7 +18,7 @@ pub fn show(edit app: App) {
   ui.with_size((columns, rows) => {
     if columns < picture.columns or rows < screen_rows { return too_small() }
     centered(() => {
-      current_screen(edit app)
+      current_screen(edit app, rows)
       ui.key_help()
     })
   })
@@ -41,14 +43,14 @@ fn too_small() {
   if keys.is_pressed(:char('q')) { ui.quit() }
 }
 
-fn current_screen(edit app: App) {
+fn current_screen(edit app: App, terminal_rows: Int) {
   edit game = app.game else return title(edit app)
   if game.is_over() {
     report_screen.show(game)
     return ways_out(edit app)
   }
 
-  play_screen.show(game)
+  play_screen.show(game, if app.is_paused { under_pause_dialog(terminal_rows) } else { [] })
   if app.is_paused { return pause_dialog(edit app) }
 
   play_screen.control(edit game)
@@ -71,7 +73,7 @@ fn title(edit app: App) {
 }
 
 fn pause_dialog(edit app: App) {
-  ui.dialog("pause", "Paused", width: :fixed(60), () => {
+  ui.dialog("pause", "Paused", width: :fixed(pause_width), () => {
     if keys.is_pressed(:char(' '), help: "resume") or keys.is_pressed(:escape) {
       app.is_paused = false
     }
@@ -79,6 +81,14 @@ fn pause_dialog(edit app: App) {
     ways_out(edit app)
     ui.key_help()
   })
+}
+
+// The dialog and the screen are each in the middle of the terminal, and the picture begins on the
+// screen's second row.
+fn under_pause_dialog(terminal_rows: Int) -> List<picture.Span> {
+  top = (terminal_rows - pause_height) / 2 - (terminal_rows - screen_rows) / 2 - 1
+  column = (picture.columns - pause_width) / 2
+  List.filled_by(pause_height, at => picture.Span { column, row: top + at, width: pause_width })
 }
 
 fn ways_out(edit app: App) {

@@ -812,15 +812,19 @@ fn Desk.check_pause(edit self) -> Int {
 }
 
 test "in a pause, each tag and mark is whole or left out, in a terminal of any size" {
-  var desk = Desk.playing(:day, u64(each(1..=3))), cut = 0
-  desk.session.resize(each((80, 24), (81, 25), (83, 26), (120, 41)))
-  _ = desk.screen()
-  desk.press("3")
-  while not desk.game().is_over() {
-    cut += desk.check_pause()
-    edit game = desk.app.game else panic("no shift is being played")
-    if game.is_last_call() { game.call(:c) }
-    for _ in 0..20 { game.advance() }
+  size = each((80, 24), (81, 25), (83, 26), (120, 41))
+  var cut = 0
+  for seed in 1..=3 {
+    var desk = Desk.playing(:day, u64(seed))
+    desk.session.resize(size)
+    _ = desk.screen()
+    desk.press("3")
+    while not desk.game().is_over() {
+      cut += desk.check_pause()
+      edit game = desk.app.game else panic("no shift is being played")
+      if game.is_last_call() { game.call(:c) }
+      for _ in 0..20 { game.advance() }
+    }
   }
 
   expect cut > 0
