@@ -829,3 +829,16 @@ test "in a pause, each tag and mark is whole or left out, in a terminal of any s
 
   expect cut > 0
 }
+
+test "during a shift, q and Q do nothing, but q quits in a pause" {
+  var desk = Desk.new()
+  for key in ["q", "q", "Q", "Q"] {
+    before = desk.yard().pushed_to
+    desk.tap(key, 1)
+    expect not desk.session.has_quit() and not desk.screen().contains("Paused")
+    expect desk.yard().pushed_to > before
+  }
+
+  desk.press(" q")
+  expect desk.session.has_quit()
+}
