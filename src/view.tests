@@ -842,3 +842,22 @@ test "during a shift, q and Q do nothing, but q quits in a pause" {
   desk.press(" q")
   expect desk.session.has_quit()
 }
+
+// Every key that types something, apart from Space.
+type Slip = u8 where 33 <= it <= 126
+type Slips = List<Slip> where it.size <= 20
+
+// The same shift is still being played afterward.
+fn expect_harmless(take desk: Desk, keys: [Slip]) {
+  before = desk.yard()
+  for key in keys { desk.press("{Char(key)}") }
+  expect not desk.session.has_quit() and not desk.app.is_paused and not desk.game().is_over()
+  expect desk.yard().cars == before.cars and desk.yard().pushed_to == before.pushed_to
+}
+
+test "no letter, digit or sign stops a shift, however often it's tapped" {
+  desk = Desk.showing(each(Screen.shift, Screen.last_call))
+  for key in 33..=126 { expect_harmless(desk, List.filled(3, Slip(key))) }
+}
+
+test "and nor does any run of them" (keys: Slips) { expect_harmless(Desk.showing(:shift), keys) }
