@@ -29,8 +29,10 @@ It needs a terminal of at least 80 by 24.
 | j, u, m | Squeeze the first, upper or lower brake. Tap, again and again if need be |
 | a, b, c, d | Call the trim engine to Alder, Birch, Cedar or Dover |
 | Enter | End the shift during a last call |
-| Space | Pause or resume |
+| Space, Esc | Pause or resume |
 | r, t, q | In a pause or after a shift: retry with the same cars, go to the title, or quit |
+
+The q key also quits at the title, and while the terminal is too small. While a shift is running, it does nothing.
 
 Caps Lock makes no difference. A squeeze lasts a quarter of a second. A key that's held down lets go of the brake for a moment at first, until it starts to repeat, and for good once another key is pressed.
 

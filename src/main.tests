@@ -16,7 +16,7 @@ test "q quits, and the terminal is put back" {
   // If the q were lost, the program would rightly keep running.
   run_as_written()
   Stdin.after(1s, "1")
-  Stdin.after(2s, "qq")
+  Stdin.after(2s, " q")
   expect main() == 0 and Terminal.mode is :normal
   expect Stdout.out.contains("Next over the hump")
 }
@@ -25,7 +25,7 @@ test "with Caps Lock on, Q quits at the title, in a pause, at the list and in a 
   run_as_written()
   (size, keys, shown) = each(
     ((80, 24), "", "GENTLY DOWN THE HUMP"),
-    ((80, 24), "1Q", "Paused"),
+    ((80, 24), "1 ", "Paused"),
     ((80, 24), "1", "End of the day shift"),
     ((60, 20), "", "Enlarge"),
   )
@@ -61,7 +61,7 @@ test "--seed decides the cars" {
   seed = each(1, 2)
   Env.arguments = ["--seed", "{seed}"]
   Stdin.after(1s, "1")
-  Stdin.after(2s, "q")
+  Stdin.after(2s, " ")
   Stdin.after(3s, "q")
   expect main() == 0
 

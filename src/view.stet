@@ -55,12 +55,9 @@ fn current_screen(edit app: App, terminal_rows: Int) {
 
   play_screen.control(edit game)
 
-  // Q is beside a switch's key, so by itself it doesn't throw the shift away.
-  if keys.is_pressed(:char(' '), help: "pause")
-      or keys.is_pressed(:char('q'))
-      or keys.is_pressed(:escape) {
-    app.is_paused = true
-  }
+  // Q is beside keys that work the yard, so it does nothing here. If it paused, a second slip would
+  // quit.
+  if keys.is_pressed(:char(' '), help: "pause") or keys.is_pressed(:escape) { app.is_paused = true }
 }
 
 fn title(edit app: App) {

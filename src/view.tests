@@ -152,16 +152,16 @@ test "the title says to tap a brake, and doesn't offer holding it" {
   expect not desk.screen().lower_ascii().contains("hold")
 }
 
-test "a pause stops the clock and the levers, and q alone doesn't end a shift" {
+test "a pause stops the clock and the levers, and Space or Esc begins or ends one" {
   var desk = Desk.new()
-  desk.press(each(" ", "q"))
+  desk.press(each(" ", "\x1b"))
   before = desk.yard()
   desk.press("sj")
   desk.wait(1s)
   expect desk.screen().contains("Paused") and not desk.session.has_quit()
   expect desk.yard() == before
 
-  desk.press(" ")
+  desk.press(each(" ", "\x1b"))
   desk.wait(1s)
   expect desk.yard().pushed_to > before.pushed_to
 }
@@ -212,15 +212,15 @@ test "with Caps Lock on, the keys work the yard, and are still shown as small le
   }
 }
 
-test "with Caps Lock on, Q pauses, and then R retries and T goes to the title" {
+test "with Caps Lock on, R retries and T goes to the title from a pause" {
   var desk = Desk.new()
   fresh = desk.yard()
   desk.wait(1s)
-  desk.press("Q")
+  desk.press(" ")
   expect desk.screen().contains("Paused") and not desk.session.has_quit()
   desk.press("R")
   expect desk.yard() == fresh and not desk.screen().contains("Paused")
-  desk.press("QT")
+  desk.press(" T")
   expect desk.screen().contains("GENTLY DOWN THE HUMP")
 }
 

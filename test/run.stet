@@ -35,8 +35,9 @@ fn main() {
   wait_for(terminal, edit screen, "▼ s switch")
   terminal.add("4".bytes)
   wait_for(terminal, edit screen, "▼ x switch")
+  terminal.add("qqQQ".bytes)
   wait_for(terminal, edit screen, "Cars 1/24")
-  terminal.add("q".bytes)
+  terminal.add(" ".bytes)
   wait_for(terminal, edit screen, "Paused")
   terminal.add("q".bytes)
 
