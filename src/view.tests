@@ -861,3 +861,22 @@ test "no letter, digit or sign stops a shift, however often it's tapped" {
 }
 
 test "and nor does any run of them" (keys: Slips) { expect_harmless(Desk.showing(:shift), keys) }
+
+test "a crash is on the radio, though it makes four cars miss their turn" {
+  var desk = Desk.playing(:evening, 12)
+  desk.press("3")
+  desk.wait(48s)
+  for _ in 0..33s.ms() / tick.ms() {
+    desk.press("j")
+    desk.wait(tick)
+  }
+
+  desk.wait(7s)
+  expect desk.screen().contains("Crates broken 34")
+  desk.wait_for("Crates broken 35")
+  radio = desk.screen().lines()[18..22].map(row => "{row}")
+  expect radio[0].contains("#10 hit at ") and radio[0].contains("broke 1 crate!")
+  for at in 1..4 {
+    expect radio[at].contains("#{10 + at} missed the turn for Dover.")
+  }
+}
