@@ -1,6 +1,6 @@
 // One shift as the player meets it: the yard, the trim engine, and the radio's account of them.
 import ./contact { Contact }
-import ./cut { Car, has_car_on }
+import ./cut { Car, has_car_on, mph }
 import ./layout { Junction, Track, track_end, turn_toward }
 import ./report { Report, Stray, train_on }
 import ./shift { Shift }
@@ -181,6 +181,13 @@ pub fn Game.advance(edit self) {
 
   // A trim only comes at the end of the engine's three seconds, on the track that it was called to.
   claim before Yard.trim(_, track) { old @engine == :working(track, 1) }
+
+  // Every crash is on the radio at the end of its tick, unless four more follow it in that tick.
+  claim every at in (old @yard).contacts.size..@yard.contacts.size {
+    @yard.contacts[at].closing_speed <= 4 * mph
+      or @yard.contacts[at + 1..].count(later => later.closing_speed > 4 * mph) >= 4
+      or @news.has(:coupled(@yard.contacts[at]))
+  }
 
   if @is_last_call() { @countdown -= 1 }
   before = Report.new(@yard)
