@@ -30,6 +30,7 @@
 - A car couples to whatever it touches, anywhere in the yard. Coupled cars share their momentum, and all go the way that the first one went.
 - Contacts within one tick, which is 50 ms, are settled from the front backward, whichever really came first.
 - Broken crates are charged to the car that came from behind. A car never runs out of crates.
+- If one tick brings more than the radio's four lines, its last four crashes are kept, and the latest of its other lines fill the rest, in their usual order.
 - A stranded car stays where it is until another pushes it, or its track is trimmed. If that takes it to its train, it's no longer stranded.
 - A car is misrouted as soon as it takes a wrong turn, or couples to cars that have, and isn't also counted as stranded.
 - A stray among a train's own cars spoils that train for as long as it's there. One that comes after all of them doesn't.

@@ -71,6 +71,7 @@ These hold for any cars, and whatever the player does. The game moves in ticks, 
 - A contact is a car meeting the car or engine ahead of it. A car has exactly one on each trip over the hump, or none yet if it hasn't coupled. When a trim closes a gap, that's a contact at no speed. A contact is never changed or forgotten.
 - When a rolling car makes contact, it's charged to the car from behind, at the difference in their speeds as they met. If several cars pile up in one tick, they're taken to meet from the front backward.
 - That difference alone decides how many crates break: none at a walking pace, and one for each mile an hour over, or part of one.
+- Every crash is among the radio's lines at the end of its tick, unless four more crashes follow it in that tick. Their order, the other lines and drawing them are only tested.
 
 **The score and the final list,** up to the point where they're handed to the screen
 - The count of crates broken is the total from every contact. Each car that hit above a walking pace is listed once, with its own total and its hardest hit. No other car is, and the entries add up to the count.
@@ -101,7 +102,7 @@ These hold for any cars, and whatever the player does. The game moves in ticks, 
 - Which tags and crosses move or are left out, which is compared with a slow search. Gathering them and the cars by row, and drawing them whole, is checked by reading back pictures of generated queues of cars and of careless shifts.
 - The marks for broken crates. They're read back from pictures of generated crashes, where they have to add up, and of careless shifts, where each has to be whole, or left out just when something is in its way.
 - That each number sets the route to its own track, and only when s, w and x work, what the radio says of a route with a locked switch, and that a shift with route keys can be faultless. The inspector follows shifts with routes at random too.
-- The deal, the pace of the hump, and the radio.
+- The deal, the pace of the hump, and the rest of the radio. Which of a tick's lines are kept is checked for every mix of up to seven.
 - That a shift can be won. A simulated player who presses four keys a second finishes without a fault on 20 fixed deals of each shift, on generated ones, and on lopsided ones.
 - That Caps Lock makes no difference. Every capital is compared with its small letter on every screen.
 - The screens and the keys, including the trim engine and its marks, that a pause stops the engine and the last call, each train's tally, the order of the entries and the advice in the final list. That list is compared word by word at 80 by 24, for careless night shifts and for the worst mix of faults that a shift could have in four trips, which leaves no row to spare.

@@ -183,10 +183,8 @@ pub fn Game.advance(edit self) {
   claim before Yard.trim(_, track) { old @engine == :working(track, 1) }
 
   // Every crash is on the radio at the end of its tick, unless four more follow it in that tick.
-  claim every at in (old @yard).contacts.size..@yard.contacts.size {
-    @yard.contacts[at].closing_speed <= 4 * mph
-      or @yard.contacts[at + 1..].count(later => later.closing_speed > 4 * mph) >= 4
-      or @news.has(:coupled(@yard.contacts[at]))
+  claim every crash in crashes_among(@yard.contacts[(old @yard).contacts.size..]).last_items(4) {
+    @news.has(crash)
   }
 
   if @is_last_call() { @countdown -= 1 }
@@ -197,21 +195,65 @@ pub fn Game.advance(edit self) {
   engine_news = advance_engine(edit @engine, edit @yard)
   after = Report.new(@yard)
 
-  for contact in contacts { @announce(:coupled(contact)) }
+  // A trim adds contacts, but no crash.
+  spec shoves = @yard.contacts[known_contacts + contacts.size..]
+  prove @yard.contacts[known_contacts..] == contacts + shoves
+  proof filter_none(shoves, contact => contact.closing_speed > 4 * mph)
+  prove crashes_among(@yard.contacts[known_contacts..]) == crashes_among(contacts)
+  @announce_tick(contacts, other_news(before, after, engine_news))
+}
+
+// What the radio has to say of the contacts that were above a walking pace.
+spec fn crashes_among(contacts: [Contact]) -> [News] {
+  contacts.filter(contact => contact.closing_speed > 4 * mph).map(crash => News.coupled(crash))
+}
+
+proof fn couplings_keep_crashes(contacts: [Contact]) {
+  claim contacts.map(contact => News.coupled(contact)).filter(line => line.is_crash())
+    == crashes_among(contacts)
+
+  if contacts.size > 0 { couplings_keep_crashes(contacts[..contacts.size - 1]) }
+}
+
+// All that the radio has to say of a tick, apart from its contacts.
+fn other_news(before: Report, after: Report, engine_news: News?) -> List<News> {
+  claim every line in result { line is not :coupled(_) or engine_news == line }
+
+  var lines = List<News>()
   for stray in after.misrouted {
-    if not before.misrouted.any(known => known.car == stray.car) { @announce(:misrouted(stray)) }
+    if not before.misrouted.any(known => known.car == stray.car) { lines.push(:misrouted(stray)) }
   }
 
   for car in after.stranded {
-    if not before.stranded.has(car) { @announce(:stranded(car)) }
+    if not before.stranded.has(car) { lines.push(:stranded(car)) }
   }
 
-  if engine_news is some(item) { @announce(item) }
+  if engine_news is some(item) { lines.push(item) }
   for at, train in after.trains {
     if train.is_complete() and not before.trains[at].is_complete() {
-      @announce(:completed(train.track))
+      lines.push(:completed(train.track))
     }
   }
+
+  lines
+}
+
+fn News.is_crash(self) -> Bool { self is :coupled(contact) and contact.crates() > 0 }
+
+// If one tick has more lines than the radio shows, the earliest are dropped, and crashes last of
+// all.
+fn fit_on_radio(take lines: List<News>) -> List<News> {
+  spec crashes = (old lines).filter(line => line.is_crash())
+  claim result.size <= 4 and result.filter(line => line.is_crash()) == crashes.last_items(4)
+
+  while lines.size > news_kept {
+    invariant lines.filter(line => line.is_crash()) == crashes
+      or (4 <= lines.size <= crashes.size and lines == crashes.last_items(lines.size))
+
+    _ = lines.remove(lines.find_where(line => not line.is_crash()) else 0)
+  }
+
+  lines
 }
 
 // The trim engine's part of a tick, which comes after the cars have rolled.
@@ -236,6 +278,23 @@ fn advance_engine(edit engine: Engine, edit yard: Yard) -> News? {
       engine = :idle
       :trimmed(track, shoved, pulled.size)
     }
+  }
+}
+
+fn Game.announce_tick(edit self, contacts: [Contact], others: [News]) {
+  proved require every line in others { line is not :coupled(_) }
+  claim identical(self, Game { ..old self, news: @news })
+  claim every crash in crashes_among(contacts).last_items(4) { @news.has(crash) }
+
+  couplings = contacts.map(contact => News.coupled(contact))
+  proof filter_none(others, line => line.is_crash())
+  proof couplings_keep_crashes(contacts)
+  prove (couplings + others).filter(line => line.is_crash()) == crashes_among(contacts)
+  lines = fit_on_radio(couplings + others)
+  for at, line in lines {
+    invariant every done in lines[..at] { @news.last_items(at).has(done) }
+
+    @announce(line)
   }
 }
 
