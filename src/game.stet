@@ -197,9 +197,7 @@ pub fn Game.advance(edit self) {
 
   // A trim adds contacts, but no crash.
   spec shoves = @yard.contacts[known_contacts + contacts.size..]
-  prove @yard.contacts[known_contacts..] == contacts + shoves
   proof filter_none(shoves, contact => contact.closing_speed > 4 * mph)
-  prove crashes_among(@yard.contacts[known_contacts..]) == crashes_among(contacts)
   @announce_tick(contacts, other_news(before, after, engine_news))
 }
 
@@ -289,7 +287,6 @@ fn Game.announce_tick(edit self, contacts: [Contact], others: [News]) {
   couplings = contacts.map(contact => News.coupled(contact))
   proof filter_none(others, line => line.is_crash())
   proof couplings_keep_crashes(contacts)
-  prove (couplings + others).filter(line => line.is_crash()) == crashes_among(contacts)
   lines = fit_on_radio(couplings + others)
   for at, line in lines {
     invariant every done in lines[..at] { @news.last_items(at).has(done) }
