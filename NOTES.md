@@ -1,8 +1,5 @@
 # Notes
 
-## Open question
-- What should a route key do if a car is on a switch that it has to move? The ticket for route keys doesn't say, and rule 1 forbids moving it. For now that switch stays and the other is still set, as if each had been flipped by its own key. The whole route could be refused instead.
-
 ## Rules that must always hold
 1. A switch never moves while a car is on it.
 2. Each car follows the setting that it finds, and never jumps to another track. Only the trim engine takes one back to the hump.
@@ -24,8 +21,9 @@
 
 ## Other rules
 - A throw of a locked switch is refused, and isn't kept for later.
-- A route key throws each switch on the way to its track that points the wrong way. The radio names each of those that's locked, and doesn't repeat that while the key is held. It says nothing of a locked switch that's already right.
-- The route keys work exactly when the switches' own keys do. The key that starts a shift sets no route.
+- A route key throws each switch on the way to its track that points the wrong way. It leaves one that's locked, still sets the other, and keeps nothing for later.
+- The radio names each locked switch that a route key had to move, and says nothing of one that's already right. A held key only repeats that after other news.
+- The route keys work exactly when the switches' own keys do. A tap of the key that starts a shift sets no route, but holding it goes on to set that route.
 - A squeeze lasts a quarter of a second, and another one starts that time again. The player is told to tap a brake, and isn't offered holding it, since most keyboards wait longer than that before they repeat.
 - A car couples to whatever it touches, anywhere in the yard. Coupled cars share their momentum, and all go the way that the first one went.
 - Contacts within one tick, which is 50 ms, are settled from the front backward, whichever really came first.
@@ -50,7 +48,7 @@
 - In a pause, a tag or a mark for broken crates is left out if the box would cover any of it.
 - The final list counts a car each time that it was pulled. A car that broke crates is listed once, in the order of its first crash, with its total and its hardest hit. The list always fits 80 by 24.
 - A shift that used a trim isn't faultless. If every train is complete and nothing broke, the last line credits the trim engine.
-- A car's tag supposes that no brake is squeezed again, that each switch is thrown for the next car as soon as it's free, and that nothing runs into the car from behind. It follows the car until it stops, along with any cars that it joins.
+- A car's tag supposes that no brake is squeezed again, that each switch is thrown for the next car as soon as it's free, and that nothing runs into the car from behind, so it doesn't allow for such a hit. It follows the car until it stops, along with any cars that it joins.
 - A tag is red if anything would break on the way, and then shows how fast the car itself would be going. Otherwise it's `short` unless the car would end up coupled to an engine. If it would, the tag is `close` on a car that isn't misrouted yet but would be, and otherwise green, with the greatest difference in speed. Coupled cars go by the front one.
 - A tag begins above its car's first column, and a misrouted car's cross comes after it. One that has no room there moves sideways, as little as it can, with part of it still above its own car. Tags and crosses keep their order, and never move to another row.
 - Where there's still no room for all, whole ones are left out: crosses first, then `stuck`, and then the tag of the car that's farther from the hump. A car whose tag is left out has no cross either.

@@ -287,3 +287,12 @@ test "two locked switches are each reported once, however often the route is tri
   expect game.yard.switches == Switches {}
   expect game.news == [:switch_locked(:first), :switch_locked(:lower)]
 }
+
+test "a held route key repeats its refusal after other news" {
+  var game = game_of([:a])
+  while not game.yard.is_locked(:first) { game.advance() }
+  game.set_route(:c)
+  game.call(:a)
+  game.set_route(:c)
+  expect game.news is [:switch_locked(:first), :call_refused(_), :switch_locked(:first)]
+}

@@ -537,6 +537,12 @@ test "the number that starts a shift sets no route, and nor does one in a pause"
   expect desk.route() == "▲▲▲ Alder" and not desk.app.is_paused
 }
 
+test "holding the number that starts a shift goes on to set that route" {
+  var desk = Desk.at_title()
+  desk.press("333")
+  expect desk.screen().contains("Night shift") and desk.route() == "▼▲▲ Cedar"
+}
+
 test "a route key only works in a shift or its last call, and isn't kept for later" {
   screen = each(Screen.all)
   var desk = Desk.showing(screen)
