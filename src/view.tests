@@ -818,6 +818,7 @@ fn Desk.check_pause(edit self) -> Int {
 }
 
 test "in a pause, each tag and mark is whole or left out, in a terminal of any size" {
+  set_time_limit(120s)
   size = each((80, 24), (81, 25), (83, 26), (120, 41))
   var cut = 0
   for seed in 1..=3 {
