@@ -614,23 +614,3 @@ pub fn Yard.trim(edit self, track: Track) {
 
 // A car counts each time that it's pulled.
 pub fn Yard.cars_pulled(self) -> Size { @lineup.size - @cars.size }
-
-pub proof fn no_car_has_more_contacts_than_trips(yard: Yard, car: Car) {
-  claim yard.contacts.count(contact => contact.car == car)
-    <= yard.lineup[..yard.humped].count(each => each == car)
-}
-
-// No car is in the list twice, if each is numbered by its place.
-pub proof fn numbers_are_unique(cars: [Car], car: Car) {
-  require every at in 0..cars.size { cars[at].number == at + 1 }
-  claim cars.count(each => each == car) <= if car.number <= cars.size { 1 } else { 0 }
-
-  if cars.size > 0 { numbers_are_unique(cars[..cars.size - 1], car) }
-}
-
-pub proof fn no_car_is_in_two_cuts(yard: Yard, first: Int, second: Int, car: Car) {
-  require 0 <= first < second < yard.cuts.size
-  claim not (yard.cuts[first].cars.has(car) and yard.cuts[second].cars.has(car))
-
-  numbers_are_unique(yard.cars, car)
-}

@@ -1,5 +1,20 @@
-// Steps toward the claims about a trim in yard.stet.
+// Steps toward the claims in yard.stet.
 part of yard
+
+// No car is in the list twice, if each is numbered by its place.
+pub proof fn numbers_are_unique(cars: [Car], car: Car) {
+  require every at in 0..cars.size { cars[at].number == at + 1 }
+  claim cars.count(each => each == car) <= if car.number <= cars.size { 1 } else { 0 }
+
+  if cars.size > 0 { numbers_are_unique(cars[..cars.size - 1], car) }
+}
+
+pub proof fn no_car_is_in_two_cuts(yard: Yard, first: Int, second: Int, car: Car) {
+  require 0 <= first < second < yard.cuts.size
+  claim not (yard.cuts[first].cars.has(car) and yard.cuts[second].cars.has(car))
+
+  numbers_are_unique(yard.cars, car)
+}
 
 // Shoving a track's cars home only moves the last one forward, and they're in order of arrival.
 proof fn row_fits_its_track(yard: Yard, track: Track, count: Int) {
