@@ -1,61 +1,12 @@
-// A Session runs the view with no terminal.
 import ./cut { Car, is_in_brake, tick }
+import ./desk { Desk, Screen }
 import ./forecast
-import ./game { Game }
 import ./layout { Line, Switches, Track }
 import ./look
 import ./player
-import ./yard { Yard }
-
-type Desk { app: App, session: ui.Session, has_caps_lock: Bool = false }
-
-fn Desk.at_title(size: (Int, Int) = (80, 24)) -> Desk {
-  var desk = Desk { app: App { seed: 1 }, session: ui.Session.new(size) }
-  _ = desk.screen()
-  desk
-}
-
-// Starts the day shift.
-fn Desk.new() -> Desk {
-  var desk = Desk.at_title()
-  desk.press("1")
-  desk
-}
-
-fn Desk.game(self) -> Game { @app.game else panic("no shift is being played") }
-
-fn Desk.yard(self) -> Yard { @game().yard }
-
-fn Desk.screen(edit self) -> Text {
-  edit app = @app
-  @session.render((edit provider) => with ui.View = edit provider { show(edit app) }).text()
-}
-
-fn Desk.press(edit self, keys: Str) {
-  @session.send_keys(if @has_caps_lock { keys.upper_ascii() } else { keys })
-  _ = @screen()
-}
-
-fn Desk.wait(edit self, time: Duration) {
-  for _ in 0..time.ms() / tick.ms() {
-    @session.advance(tick)
-    _ = @screen()
-  }
-}
-
-// Presses the careful player's next key, if there is one, and waits until the one after.
-fn Desk.play_carefully(edit self, ticks: Int = player.ticks_per_key) {
-  match player.next_move(@yard()) {
-    some(:throw(junction)) => @press("{look.switch_key(junction)}")
-    some(:squeeze(junction)) => @press("{look.brake_key(junction)}")
-    none => {}
-  }
-
-  @wait(tick * ticks)
-}
 
 test "a car is let go every seven seconds on the day shift" {
-  var desk = Desk.new()
+  var desk = Desk.playing(:day, 1)
   desk.wait(6900ms)
   expect desk.screen().contains("Cars 0/12")
   desk.wait(200ms)
@@ -68,14 +19,14 @@ test "the left hand's keys throw the switches" {
     ("w", Switches { upper: :down }),
     ("x", Switches { lower: :down }),
   )
-  var desk = Desk.new()
+  var desk = Desk.playing(:day, 1)
   desk.press(key)
   expect desk.yard().switches == expected
 }
 
 test "the right hand's keys squeeze the brakes, which let go by themselves" {
   key = each("j", "u", "m")
-  var desk = Desk.new()
+  var desk = Desk.playing(:day, 1)
   desk.press(key)
   expect desk.screen().contains("{key} BRAKE") and desk.screen().count("BRAKE") == 1
   desk.wait(250ms)
@@ -83,14 +34,14 @@ test "the right hand's keys squeeze the brakes, which let go by themselves" {
 }
 
 test "the radio says why a switch didn't move" {
-  var desk = Desk.new()
+  var desk = Desk.playing(:day, 1)
   while not desk.yard().is_locked(:first) { desk.wait(tick) }
   desk.press("s")
   expect desk.screen().contains("Switch s can't move while a car is on it.")
 }
 
 test "a crash is on the radio and in the score" {
-  var desk = Desk.new()
+  var desk = Desk.playing(:day, 1)
   while desk.yard().contacts.is_empty() { desk.wait(tick) }
   crates = desk.yard().crates_broken()
   expect desk.screen().contains("Crates broken {crates}")
@@ -98,7 +49,7 @@ test "a crash is on the radio and in the score" {
 }
 
 test "the score keeps up with a shift that's left to itself" {
-  var desk = Desk.new()
+  var desk = Desk.playing(:day, 1)
   while not desk.yard().is_over() {
     yard = desk.yard()
     let_go = yard.cuts.sum(cut => cut.cars.size)
@@ -116,7 +67,7 @@ test "the score keeps up with a shift that's left to itself" {
 }
 
 test "a completed train is in the score" {
-  var desk = Desk.new()
+  var desk = Desk.playing(:day, 1)
   while not desk.screen().contains("train is complete!") {
     expect desk.screen().contains("Trains 0/4")
     desk.play_carefully()
@@ -126,7 +77,7 @@ test "a completed train is in the score" {
 }
 
 test "a stranded car is on the radio" {
-  var desk = Desk.new()
+  var desk = Desk.playing(:day, 1)
   if desk.yard().cars[0].train is :c | :d { desk.press("s") }
   if desk.yard().cars[0].train is :b | :d { desk.press("wx") }
   while not desk.yard().cuts.any(cut => cut.is_at_rest()) {
@@ -153,7 +104,7 @@ test "the title says to tap a brake, and doesn't offer holding it" {
 }
 
 test "a pause stops the clock and the levers, and Space or Esc begins or ends one" {
-  var desk = Desk.new()
+  var desk = Desk.playing(:day, 1)
   desk.press(each(" ", "\x1b"))
   before = desk.yard()
   desk.press("sj")
@@ -167,7 +118,7 @@ test "a pause stops the clock and the levers, and Space or Esc begins or ends on
 }
 
 test "a retry has the same cars, and a new shift has others" {
-  var desk = Desk.new()
+  var desk = Desk.playing(:day, 1)
   fresh = desk.yard()
   desk.wait(1s)
   desk.press(" r")
@@ -177,7 +128,7 @@ test "a retry has the same cars, and a new shift has others" {
 }
 
 test "the shift waits while the terminal is too small" {
-  var desk = Desk.new()
+  var desk = Desk.playing(:day, 1)
   desk.session.resize(each((79, 24), (80, 23)))
   expect desk.screen().contains("80 by 24")
   before = desk.yard()
@@ -196,7 +147,7 @@ test "a larger terminal has the same screen in its middle" {
 }
 
 test "a whole shift can be won from the keyboard" {
-  var desk = Desk.new()
+  var desk = Desk.playing(:day, 1)
   while not desk.game().is_over() { desk.play_carefully() }
   expect desk.screen().contains("A faultless shift.")
   desk.press("q")
@@ -204,7 +155,7 @@ test "a whole shift can be won from the keyboard" {
 }
 
 test "with Caps Lock on, the keys work the yard, and are still shown as small letters" {
-  var desk = Desk.new()
+  var desk = Desk.playing(:day, 1)
   desk.press("SWXJUM")
   expect desk.yard().switches == Switches { first: :down, upper: :down, lower: :down }
   for label in ["▼ s switch", "▼ w switch", "▼ x switch", "j BRAKE", "u BRAKE", "m BRAKE"] {
@@ -213,7 +164,7 @@ test "with Caps Lock on, the keys work the yard, and are still shown as small le
 }
 
 test "with Caps Lock on, R retries and T goes to the title from a pause" {
-  var desk = Desk.new()
+  var desk = Desk.playing(:day, 1)
   fresh = desk.yard()
   desk.wait(1s)
   desk.press(" ")
@@ -222,26 +173,6 @@ test "with Caps Lock on, R retries and T goes to the title from a pause" {
   expect desk.yard() == fresh and not desk.screen().contains("Paused")
   desk.press(" T")
   expect desk.screen().contains("GENTLY DOWN THE HUMP")
-}
-
-type Screen = title | shift | pause | last_call | list | too_small
-
-fn Desk.showing(screen: Screen) -> Desk {
-  var desk = if screen is :title { Desk.at_title() } else { Desk.new() }
-  match screen {
-    :title => {}
-    :shift => desk.wait(tick)
-    :pause => desk.press(" ")
-    :last_call | :list => {
-      edit game = desk.app.game else panic("no shift is being played")
-      while not game.is_last_call() { game.advance() }
-      if screen is :list { game.end_last_call() }
-    }
-    :too_small => desk.session.resize((60, 20))
-  }
-
-  _ = desk.screen()
-  desk
 }
 
 test "on every screen, each capital does exactly what its small letter does" {
@@ -258,7 +189,7 @@ test "on every screen, each capital does exactly what its small letter does" {
 
 test "a whole shift in capitals ends with the same list as in small letters" {
   lists = [false, true].map(has_caps_lock => {
-    var desk = Desk { ..Desk.new(), has_caps_lock }
+    var desk = Desk { ..Desk.playing(:day, 1), has_caps_lock }
     while not desk.game().is_over() { desk.play_carefully() }
     desk.screen()
   })
@@ -278,7 +209,7 @@ test "no keys at any size make the view panic" (choices: List<u8>, columns: u8, 
 
 test "each track's letter calls the trim engine, and the radio says why it won't come" {
   (key, town) = each(("a", "Alder"), ("b", "Birch"), ("c", "Cedar"), ("d", "Dover"))
-  var desk = Desk.new()
+  var desk = Desk.playing(:day, 1)
   before = desk.yard()
   desk.press(key)
   expect desk.screen().contains("{town} doesn't need trimming.")
@@ -286,24 +217,8 @@ test "each track's letter calls the trim engine, and the radio says why it won't
   expect desk.yard().pushed_to > before.pushed_to
 }
 
-// The first car of these is for Dover, and goes to Alder.
-fn Desk.with_seed_3() -> Desk {
-  var desk = Desk { ..Desk.at_title(), app: App { seed: 3 } }
-  desk.press("1")
-  desk
-}
-
-fn Desk.wait_for(edit self, text: Str) {
-  for _ in 0..5000 {
-    if @screen().contains(text) { return }
-    @wait(tick)
-  }
-
-  panic("it never showed {text}")
-}
-
 test "a capital calls the trim engine, and what it pulls leaves the count of cars" {
-  var desk = Desk.with_seed_3()
+  var desk = Desk.playing(:day, 3)
   desk.wait_for("Cars 2/12")
   desk.wait(1s)
   desk.press("Ab")
@@ -317,8 +232,7 @@ test "a capital calls the trim engine, and what it pulls leaves the count of car
 fn Desk.before_last_car() -> Desk {
   var seed: u64 = 0
   while Shift.day.deal(seed).cars[11].train != :c { seed += 1 }
-  var desk = Desk { ..Desk.at_title(), app: App { seed } }
-  desk.press("1")
+  var desk = Desk.playing(:day, seed)
   while not desk.yard().waiting().is_empty() { desk.play_carefully() }
   desk
 }
@@ -408,14 +322,8 @@ test "Enter does nothing outside a last call" {
   expect (desk.app == before) == (screen != :last_call)
 }
 
-// Runs the game without drawing each tick, until the yard has come to a stop.
-fn Desk.skip_to_the_end(edit self) {
-  edit game = @app.game else panic("no shift is being played")
-  while not game.yard.is_over() { game.advance() }
-}
-
 test "the same cars can be pulled three times, and then there's no last call" {
-  var desk = Desk.with_seed_3()
+  var desk = Desk.playing(:day, 3)
   fresh = desk.game()
   for trims in 0..3 {
     desk.skip_to_the_end()
@@ -447,8 +355,7 @@ test "the same cars can be pulled three times, and then there's no last call" {
 }
 
 test "a yard that has backed up to the hump gets a last call, and a trim sets it going again" {
-  var desk = Desk.at_title()
-  desk.press("3")
+  var desk = Desk.playing(:night, 1)
   desk.skip_to_the_end()
   expect desk.screen().contains("Last call") and desk.screen().contains("Cars 16/24")
 
@@ -477,7 +384,7 @@ test "the title explains the trim engine's keys, a stuck car and a cross" {
 }
 
 test "the screen follows the trim engine from its call until it has gone" {
-  var desk = Desk.with_seed_3()
+  var desk = Desk.playing(:day, 3)
   desk.wait_for("Cars 2/12")
   desk.wait(1s)
   expect desk.screen().lines()[1].words().list().join(" ") == "Trims left 3 a trim"
@@ -498,13 +405,13 @@ test "the screen follows the trim engine from its call until it has gone" {
 fn Desk.route(edit self) -> Text {
   screen = @screen()
   arrows = ["s", "w", "x"].map(key => if screen.contains("▲ {key} ") { "▲" } else { "▼" })
-  past_switches = screen.lines().map(row => copy row.pad_end(80).char_list()[39..])
+  past_switches = @cells().map(row => copy row[39..])
   lit = Track.all.filter(track => past_switches[3 + 4 * Int(track)].has('━'))
   "{arrows.join("")} {lit.map(track => track.town).join(" ")}"
 }
 
 test "each number sets the route to its track, and the radio says nothing" {
-  var desk = Desk.with_seed_3()
+  var desk = Desk.playing(:day, 3)
   for (key, route) in [
     ("4", "▼▲▼ Dover"),
     ("2", "▲▼▼ Birch"),
@@ -517,7 +424,7 @@ test "each number sets the route to its track, and the radio says nothing" {
 }
 
 test "a route key can be pressed again, and mixed with a switch's own key" {
-  var desk = Desk.with_seed_3()
+  var desk = Desk.playing(:day, 3)
   for _ in 0..5 {
     desk.press("4")
     expect desk.route() == "▼▲▼ Dover"
@@ -555,7 +462,7 @@ test "a route key only works in a shift or its last call, and isn't kept for lat
 
 test "a route steers a car only at the switches that it has yet to reach" {
   (key, route, line, misrouted) = each(("3", "▼▲▲ Cedar", Line.c, 1), ("1", "▲▲▼ Alder", Line.d, 0))
-  var desk = Desk.with_seed_3()
+  var desk = Desk.playing(:day, 3)
   desk.press("4")
   desk.wait(12_500ms)
   expect is_in_brake(desk.yard().cuts[0].line, desk.yard().cuts[0].nose, :lower)
@@ -567,7 +474,7 @@ test "a route steers a car only at the switches that it has yet to reach" {
 }
 
 test "one route key for each car completes every train" {
-  var desk = Desk.with_seed_3()
+  var desk = Desk.playing(:day, 3)
   desk.wait(2s)
   for key in "421122441333".chars {
     desk.wait(7s)
@@ -586,7 +493,7 @@ test "one route key for each car completes every train" {
 }
 
 test "a shift with route keys in place of s, w and x can be faultless" {
-  var desk = Desk.with_seed_3()
+  var desk = Desk.playing(:day, 3)
   while not desk.game().is_over() {
     if player.next_move(desk.yard()) is some(:throw(junction)) {
       next = desk.yard().cuts.filter(cut => cut.line == junction.approach)[0]
@@ -626,27 +533,13 @@ test "the title explains the route keys, and still has its first and last lines"
   expect shown.lines()[22].contains("Night shift") and shown.lines()[23].contains("quit")
 }
 
-fn Desk.playing(shift: Shift, seed: u64) -> Desk {
-  var desk = Desk { ..Desk.at_title(), app: App { seed } }
-  desk.press("{title_screen.shift_key(shift)}")
-  desk
-}
-
-// Each tap takes a quarter of a second.
-fn Desk.tap(edit self, key: Str, times: Size) {
-  for _ in 0..times {
-    @press(key)
-    @wait(250ms)
-  }
-}
-
 // What's written above the car with this number, which has to lead its cut. That's enough to hold
 // its own tag if that has moved a little, but not all of another car's.
 fn Desk.tag_of(edit self, number: Int) -> Text {
   cut = @yard().cuts.first_where(each => each.cars[0].number == number) else panic("it leads none")
   column = (cut.nose - layout.car_length) / layout.cell
   car = look.car(cut.cars[0]).text.char_list()
-  rows = @screen().lines().map(row => row.pad_end(80).char_list())
+  rows = @cells()
   row = rows.find_where(each => each[column..column + 4] == car) else panic("it's hidden")
   rows[row - 1][column - 2..column + 7].map(char => "{char}").join("")
 }
@@ -789,10 +682,6 @@ fn labels_in(chars: [Char]) -> List<(Int, Int)> {
   labels
 }
 
-fn Desk.cells(edit self) -> List<List<Char>> {
-  @screen().lines().map(row => row.pad_end(130).char_list())
-}
-
 // Pauses, and resumes. Returns how many tags and marks the side of the box would have cut.
 fn Desk.check_pause(edit self) -> Int {
   running = @cells()
@@ -838,7 +727,7 @@ test "in a pause, each tag and mark is whole or left out, in a terminal of any s
 }
 
 test "during a shift, q and Q do nothing, but q quits in a pause" {
-  var desk = Desk.new()
+  var desk = Desk.playing(:day, 1)
   for key in ["q", "q", "Q", "Q"] {
     before = desk.yard().pushed_to
     desk.tap(key, 1)

@@ -1,0 +1,109 @@
+// A player's desk, for tests that press keys and read the screen. Its Session needs no terminal.
+import extra/term_ui as ui
+import extra/tui { Frame }
+import ./app { App }
+import ./cut { tick }
+import ./game { Game }
+import ./look
+import ./player
+import ./shift { Shift }
+import ./title_screen
+import ./view
+import ./yard { Yard }
+
+pub data Desk { app: App, session: ui.Session, has_caps_lock: Bool = false }
+
+pub fn Desk.at_title(size: (Int, Int) = (80, 24)) -> Desk {
+  var desk = Desk { app: App { seed: 1 }, session: ui.Session.new(size) }
+  _ = desk.screen()
+  desk
+}
+
+pub fn Desk.playing(shift: Shift, seed: u64) -> Desk {
+  var desk = Desk { ..Desk.at_title(), app: App { seed } }
+  desk.press("{title_screen.shift_key(shift)}")
+  desk
+}
+
+pub type Screen = title | shift | pause | last_call | list | too_small
+
+pub fn Desk.showing(screen: Screen) -> Desk {
+  var desk = if screen is :title { Desk.at_title() } else { Desk.playing(:day, 1) }
+  match screen {
+    :title => {}
+    :shift => desk.wait(tick)
+    :pause => desk.press(" ")
+    :last_call | :list => {
+      edit game = desk.app.game else panic("no shift is being played")
+      while not game.is_last_call() { game.advance() }
+      if screen is :list { game.end_last_call() }
+    }
+    :too_small => desk.session.resize((60, 20))
+  }
+
+  _ = desk.screen()
+  desk
+}
+
+pub fn Desk.game(self) -> Game { @app.game else panic("no shift is being played") }
+
+pub fn Desk.yard(self) -> Yard { @game().yard }
+
+fn Desk.frame(edit self) -> Frame {
+  edit app = @app
+  @session.render((edit provider) => with ui.View = edit provider { view.show(edit app) })
+}
+
+pub fn Desk.screen(edit self) -> Text { @frame().text() }
+
+// The screen's characters, by row and then by column.
+pub fn Desk.cells(edit self) -> List<List<Char>> {
+  frame = @frame()
+  frame.text().lines().map(row => row.pad_end(frame.columns).char_list())
+}
+
+pub fn Desk.press(edit self, keys: Str) {
+  @session.send_keys(if @has_caps_lock { keys.upper_ascii() } else { keys })
+  _ = @screen()
+}
+
+// Each tap takes a quarter of a second.
+pub fn Desk.tap(edit self, key: Str, times: Size) {
+  for _ in 0..times {
+    @press(key)
+    @wait(250ms)
+  }
+}
+
+pub fn Desk.wait(edit self, time: Duration) {
+  for _ in 0..time.ms() / tick.ms() {
+    @session.advance(tick)
+    _ = @screen()
+  }
+}
+
+pub fn Desk.wait_for(edit self, text: Str) {
+  for _ in 0..5000 {
+    if @screen().contains(text) { return }
+    @wait(tick)
+  }
+
+  panic("it never showed {text}")
+}
+
+// Presses the careful player's next key, if there is one, and waits until the one after.
+pub fn Desk.play_carefully(edit self, ticks: Int = player.ticks_per_key) {
+  match player.next_move(@yard()) {
+    some(:throw(junction)) => @press("{look.switch_key(junction)}")
+    some(:squeeze(junction)) => @press("{look.brake_key(junction)}")
+    none => {}
+  }
+
+  @wait(tick * ticks)
+}
+
+// Runs the game without drawing each tick, until the yard has come to a stop.
+pub fn Desk.skip_to_the_end(edit self) {
+  edit game = @app.game else panic("no shift is being played")
+  while not game.yard.is_over() { game.advance() }
+}
