@@ -3,6 +3,7 @@ import extra/term_ui as ui
 import extra/tui { Frame }
 import ./app { App }
 import ./cut { tick }
+import ./forecast
 import ./game { Game }
 import ./look
 import ./player
@@ -42,6 +43,28 @@ pub fn Desk.showing(screen: Screen) -> Desk {
   }
 
   _ = desk.screen()
+  desk
+}
+
+// Plays a day shift whose last car is for Cedar, without a fault until that car is let go.
+pub fn Desk.before_last_car() -> Desk {
+  var seed: u64 = 0
+  while Shift.day.deal(seed).cars[11].train != :c { seed += 1 }
+  var desk = Desk.playing(:day, seed)
+  while not desk.yard().waiting().is_empty() { desk.play_carefully() }
+  desk
+}
+
+// Goes on to strand that car, and stops on the tick that the last call begins.
+pub fn Desk.with_last_car_stranded() -> Desk {
+  var desk = Desk.before_last_car()
+  while desk.yard().cuts.last()?.line != :lower { desk.play_carefully() }
+  while not desk.yard().is_over() {
+    if desk.yard().cuts.last()?.line != :c { desk.play_carefully(ticks: 0) }
+    if forecast.arrivals(desk.yard()).last() is some(some(:gentle(_))) { desk.press("m") }
+    desk.wait(tick)
+  }
+
   desk
 }
 
@@ -106,4 +129,13 @@ pub fn Desk.play_carefully(edit self, ticks: Int = player.ticks_per_key) {
 pub fn Desk.skip_to_the_end(edit self) {
   edit game = @app.game else panic("no shift is being played")
   while not game.yard.is_over() { game.advance() }
+}
+
+// The list comes after exactly this long. Returns it.
+pub fn Desk.list_after(edit self, time: Duration) -> Text {
+  @wait(time - tick)
+  expect not @screen().contains("End of the")
+  @wait(tick)
+  expect @screen().contains("End of the")
+  @screen()
 }

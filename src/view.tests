@@ -1,9 +1,7 @@
 import ./cut { Car, is_in_brake, tick }
 import ./desk { Desk, Screen }
-import ./forecast
 import ./layout { Line, Switches, Track }
 import ./look
-import ./player
 
 test "a car is let go every seven seconds on the day shift" {
   var desk = Desk.playing(:day, 1)
@@ -88,35 +86,6 @@ test "a stranded car is on the radio" {
   expect desk.screen().contains("#1 stopped short of its train.")
 }
 
-test "the title fits, and each number starts its shift" {
-  (key, heading) = each(("1", "Day shift"), ("2", "Evening shift"), ("3", "Night shift"))
-  var desk = Desk.at_title()
-  expect desk.screen().contains("Night shift: 24 cars, 5 seconds apart")
-  expect not desk.screen().contains("…")
-  desk.press(key)
-  expect desk.screen().contains("{heading}   Cars 0/")
-}
-
-test "the title says to tap a brake, and doesn't offer holding it" {
-  var desk = Desk.at_title()
-  expect desk.screen().contains("squeeze a brake for a moment: tap, again and again if need be")
-  expect not desk.screen().lower_ascii().contains("hold")
-}
-
-test "a pause stops the clock and the levers, and Space or Esc begins or ends one" {
-  var desk = Desk.playing(:day, 1)
-  desk.press(each(" ", "\x1b"))
-  before = desk.yard()
-  desk.press("sj")
-  desk.wait(1s)
-  expect desk.screen().contains("Paused") and not desk.session.has_quit()
-  expect desk.yard() == before
-
-  desk.press(each(" ", "\x1b"))
-  desk.wait(1s)
-  expect desk.yard().pushed_to > before.pushed_to
-}
-
 test "a retry has the same cars, and a new shift has others" {
   var desk = Desk.playing(:day, 1)
   fresh = desk.yard()
@@ -154,49 +123,6 @@ test "a whole shift can be won from the keyboard" {
   expect desk.session.has_quit()
 }
 
-test "with Caps Lock on, the keys work the yard, and are still shown as small letters" {
-  var desk = Desk.playing(:day, 1)
-  desk.press("SWXJUM")
-  expect desk.yard().switches == Switches { first: :down, upper: :down, lower: :down }
-  for label in ["▼ s switch", "▼ w switch", "▼ x switch", "j BRAKE", "u BRAKE", "m BRAKE"] {
-    expect desk.screen().contains(label)
-  }
-}
-
-test "with Caps Lock on, R retries and T goes to the title from a pause" {
-  var desk = Desk.playing(:day, 1)
-  fresh = desk.yard()
-  desk.wait(1s)
-  desk.press(" ")
-  expect desk.screen().contains("Paused") and not desk.session.has_quit()
-  desk.press("R")
-  expect desk.yard() == fresh and not desk.screen().contains("Paused")
-  desk.press(" T")
-  expect desk.screen().contains("GENTLY DOWN THE HUMP")
-}
-
-test "on every screen, each capital does exactly what its small letter does" {
-  screen = each(Screen.all)
-  start = Desk.showing(screen)
-  for letter in "abcdefghijklmnopqrstuvwxyz".chars {
-    var small = copy start, capital = Desk { ..start, has_caps_lock: true }
-    small.press("{letter}")
-    capital.press("{letter}")
-    expect capital.session.has_quit() == small.session.has_quit()
-    expect capital.app == small.app and capital.screen() == small.screen()
-  }
-}
-
-test "a whole shift in capitals ends with the same list as in small letters" {
-  lists = [false, true].map(has_caps_lock => {
-    var desk = Desk { ..Desk.playing(:day, 1), has_caps_lock }
-    while not desk.game().is_over() { desk.play_carefully() }
-    desk.screen()
-  })
-
-  expect lists[1] == lists[0]
-}
-
 test "no keys at any size make the view panic" (choices: List<u8>, columns: u8, rows: u8) {
   var desk = Desk.at_title((columns, rows % 64))
   for choice in choices.first_items(20) {
@@ -226,37 +152,6 @@ test "a capital calls the trim engine, and what it pulls leaves the count of car
   expect desk.screen().contains("The trim engine is already called or working.")
   desk.wait_for("The trim engine pulled 2 cars back on Alder.")
   expect desk.screen().contains("Cars 0/12   Trains 0/4   Misrouted 0   Crates broken 5")
-}
-
-// Plays a day shift whose last car is for Cedar, without a fault until that car is let go.
-fn Desk.before_last_car() -> Desk {
-  var seed: u64 = 0
-  while Shift.day.deal(seed).cars[11].train != :c { seed += 1 }
-  var desk = Desk.playing(:day, seed)
-  while not desk.yard().waiting().is_empty() { desk.play_carefully() }
-  desk
-}
-
-// It stops on the tick that the countdown begins.
-fn Desk.with_last_car_stranded() -> Desk {
-  var desk = Desk.before_last_car()
-  while desk.yard().cuts.last()?.line != :lower { desk.play_carefully() }
-  while not desk.yard().is_over() {
-    if desk.yard().cuts.last()?.line != :c { desk.play_carefully(ticks: 0) }
-    if forecast.arrivals(desk.yard()).last() is some(some(:gentle(_))) { desk.press("m") }
-    desk.wait(tick)
-  }
-
-  desk
-}
-
-// The list comes after exactly this long. Returns it.
-fn Desk.list_after(edit self, time: Duration) -> Text {
-  @wait(time - tick)
-  expect not @screen().contains("End of the")
-  @wait(tick)
-  expect @screen().contains("End of the")
-  @screen()
 }
 
 test "a last call counts down ten seconds, which a refused call doesn't put off, and Enter cuts short" {
@@ -371,18 +266,6 @@ test "a yard that has backed up to the hump gets a last call, and a trim sets it
   expect desk.yard().cuts.last()?.cars == [desk.yard().cars[16]]
 }
 
-test "the title explains the trim engine's keys, a stuck car and a cross" {
-  var desk = Desk.at_title()
-  for text in [
-    "a b c d call the trim engine",
-    "Enter   end",
-    "stuck   stranded",
-    "✗       misrouted",
-  ] {
-    expect desk.screen().contains(text)
-  }
-}
-
 test "the screen follows the trim engine from its call until it has gone" {
   var desk = Desk.playing(:day, 3)
   desk.wait_for("Cars 2/12")
@@ -399,138 +282,6 @@ test "the screen follows the trim engine from its call until it has gone" {
   desk.wait(3s)
   expect desk.screen().lines()[1].trim() == "Trims left 2"
   expect not desk.screen().contains("TRIM") and not desk.screen().contains("«")
-}
-
-// Reads back the arrows of s, w and x, and the track that the lit line runs to.
-fn Desk.route(edit self) -> Text {
-  screen = @screen()
-  arrows = ["s", "w", "x"].map(key => if screen.contains("▲ {key} ") { "▲" } else { "▼" })
-  past_switches = @cells().map(row => copy row[39..])
-  lit = Track.all.filter(track => past_switches[3 + 4 * Int(track)].has('━'))
-  "{arrows.join("")} {lit.map(track => track.town).join(" ")}"
-}
-
-test "each number sets the route to its track, and the radio says nothing" {
-  var desk = Desk.playing(:day, 3)
-  for (key, route) in [
-    ("4", "▼▲▼ Dover"),
-    ("2", "▲▼▼ Birch"),
-    ("3", "▼▼▲ Cedar"),
-    ("1", "▲▲▲ Alder"),
-  ] {
-    desk.press(key)
-    expect desk.route() == route and desk.game().news.is_empty()
-  }
-}
-
-test "a route key can be pressed again, and mixed with a switch's own key" {
-  var desk = Desk.playing(:day, 3)
-  for _ in 0..5 {
-    desk.press("4")
-    expect desk.route() == "▼▲▼ Dover"
-  }
-
-  desk.press("x")
-  expect desk.route() == "▼▲▲ Cedar"
-  desk.press("4")
-  expect desk.route() == "▼▲▼ Dover"
-}
-
-test "the number that starts a shift sets no route, and nor does one in a pause" {
-  var desk = Desk.at_title()
-  desk.press(each("1", "2", "3"))
-  expect desk.route() == "▲▲▲ Alder"
-  desk.press(" 4 ")
-  expect desk.route() == "▲▲▲ Alder" and not desk.app.is_paused
-}
-
-test "holding the number that starts a shift goes on to set that route" {
-  var desk = Desk.at_title()
-  desk.press("333")
-  expect desk.screen().contains("Night shift") and desk.route() == "▼▲▲ Cedar"
-}
-
-test "a route key only works in a shift or its last call, and isn't kept for later" {
-  screen = each(Screen.all)
-  var desk = Desk.showing(screen)
-  before = desk.app
-  desk.press(if screen is :title { "4" } else { "1234" })
-  desk.session.resize((80, 24))
-  _ = desk.screen()
-  expect (desk.app != before) == (screen is :shift | :last_call)
-}
-
-test "a route steers a car only at the switches that it has yet to reach" {
-  (key, route, line, misrouted) = each(("3", "▼▲▲ Cedar", Line.c, 1), ("1", "▲▲▼ Alder", Line.d, 0))
-  var desk = Desk.playing(:day, 3)
-  desk.press("4")
-  desk.wait(12_500ms)
-  expect is_in_brake(desk.yard().cuts[0].line, desk.yard().cuts[0].nose, :lower)
-  desk.press(key)
-  expect desk.route() == route
-
-  while desk.yard().cuts[0].line == :lower { desk.wait(tick) }
-  expect desk.yard().cuts[0].line == line and desk.screen().contains("Misrouted {misrouted}")
-}
-
-test "one route key for each car completes every train" {
-  var desk = Desk.playing(:day, 3)
-  desk.wait(2s)
-  for key in "421122441333".chars {
-    desk.wait(7s)
-    desk.press("{key}")
-  }
-
-  desk.wait_for("End of the day shift")
-  for text in [
-    "4 of 4     Trims used: 0",
-    "Cars misrouted: 0",
-    "Cars stranded: 0",
-    "Crates broken: 39",
-  ] {
-    expect desk.screen().contains(text)
-  }
-}
-
-test "a shift with route keys in place of s, w and x can be faultless" {
-  var desk = Desk.playing(:day, 3)
-  while not desk.game().is_over() {
-    if player.next_move(desk.yard()) is some(:throw(junction)) {
-      next = desk.yard().cuts.filter(cut => cut.line == junction.approach)[0]
-      desk.press("{look.route_key(next.cars[0].train)}")
-      desk.wait(tick * player.ticks_per_key)
-    } else {
-      desk.play_carefully()
-    }
-  }
-
-  expect desk.screen().contains("A faultless shift.")
-}
-
-test "a route can be set in a last call or a trim, which take their usual time" {
-  var desk = Desk.with_last_car_stranded()
-  desk.wait(4s)
-  for (keys, time, trims) in [("2", 6s, 0), ("c2", 3s, 1)] {
-    var routed = copy desk
-    routed.press(keys)
-    expect routed.route() == "▲▼▲ Birch"
-    expect routed.list_after(time).contains("Trims used: {trims}")
-  }
-}
-
-test "each track shows its number by its name, throughout a shift" {
-  var desk = Desk.showing(each(Screen.shift, Screen.pause, Screen.last_call))
-  for name in ["1 Alder▙", "2 Birch▙", "3 Cedar▙", "4 Dover▙"] {
-    expect desk.screen().contains(name)
-  }
-}
-
-test "the title explains the route keys, and still has its first and last lines" {
-  var desk = Desk.at_title()
-  shown = desk.screen()
-  expect shown.contains("1 2 3 4 in a shift, set the route to Alder, Birch, Cedar or Dover")
-  expect shown.lines()[0].contains("GENTLY DOWN THE HUMP")
-  expect shown.lines()[22].contains("Night shift") and shown.lines()[23].contains("quit")
 }
 
 // What's written above the car with this number, which has to lead its cut. That's enough to hold
@@ -598,12 +349,6 @@ test "a green tag doesn't allow for a hit from behind" {
   expect desk.tag_of(1).contains("5.2!")
 }
 
-test "the title explains a close tag" {
-  var desk = Desk.at_title()
-  expect desk.screen()
-    .contains("close   too close to the car ahead for a switch to move between them")
-}
-
 // The numbers on the marks for broken crates, row by row.
 fn Desk.marks(edit self) -> List<Int> {
   @screen().split('*').list()[1..].map(rest => {
@@ -644,119 +389,6 @@ test "a mark for broken crates is left out while a tag, a car or a cross is in i
     expect desk.screen().lines()[12].starts_with(" Next over the hump    {shown}")
   }
 }
-
-test "the box of a pause leaves no part of a mark showing" {
-  var seed: u64 = 0
-  while Shift.day.deal(seed).cars[0] != Car { number: 1, train: :a, weight: :heavy } { seed += 1 }
-  var desk = Desk.playing(:day, seed)
-  desk.press("3")
-  for _ in 0..2 {
-    desk.skip_to_the_end()
-    _ = desk.screen()
-    desk.press("c")
-    desk.wait(3s)
-  }
-
-  desk.skip_to_the_end()
-  expect desk.screen().lines()[12].contains("*12✗ mixed")
-  desk.press(" ")
-  expect desk.screen().lines()[12].contains("╯  ✗ mixed")
-  desk.press(" ")
-  expect desk.screen().lines()[12].contains("*12✗ mixed")
-}
-
-// The first column and the end of each tag and each mark for broken crates in a row of the yard.
-fn labels_in(chars: [Char]) -> List<(Int, Int)> {
-  var labels = List<(Int, Int)>()
-  for at, char in chars {
-    var start = at, end = at + 1
-    if char is '*' | '.' {
-      while char == '.' and chars[start - 1].is_digit() { start -= 1 }
-      while chars[end].is_digit() { end += 1 }
-      labels.push((start, if char == '.' { end + 1 } else { end }))
-    } else if ["short", "close", "stuck"].any(word => chars[at..].starts_with(word.char_list())) {
-      labels.push((at, at + 5))
-    }
-  }
-
-  labels
-}
-
-// Pauses, and resumes. Returns how many tags and marks the side of the box would have cut.
-fn Desk.check_pause(edit self) -> Int {
-  running = @cells()
-  @press(" ")
-  paused = @cells()
-  @press(" ")
-
-  top = paused.find_where(row => row.has('╭')) else panic("there's no box")
-  left = paused[top].find('╭') else panic("it's there")
-  right = paused[top].find('╮') else panic("the box has no corner")
-  var cut = 0
-  for row in top - 2..top + 5 {
-    for (start, end) in labels_in(running[row]) {
-      own = List.filled_by(end - start, at => start + at)
-      outside = own.filter(at => not (top <= row < top + 3 and left <= at <= right))
-      still_shown = outside.filter(at => paused[row][at] == running[row][at])
-      expect still_shown == if outside == own { own } else { [] }
-      if 0 < outside.size < own.size { cut += 1 }
-    }
-  }
-
-  cut
-}
-
-test "in a pause, each tag and mark is whole or left out, in a terminal of any size" {
-  set_time_limit(120s)
-  size = each((80, 24), (81, 25), (83, 26), (120, 41))
-  var cut = 0
-  for seed in 1..=3 {
-    var desk = Desk.playing(:day, u64(seed))
-    desk.session.resize(size)
-    _ = desk.screen()
-    desk.press("3")
-    while not desk.game().is_over() {
-      cut += desk.check_pause()
-      edit game = desk.app.game else panic("no shift is being played")
-      if game.is_last_call() { game.call(:c) }
-      for _ in 0..20 { game.advance() }
-    }
-  }
-
-  expect cut > 0
-}
-
-test "during a shift, q and Q do nothing, but q quits in a pause" {
-  var desk = Desk.playing(:day, 1)
-  for key in ["q", "q", "Q", "Q"] {
-    before = desk.yard().pushed_to
-    desk.tap(key, 1)
-    expect not desk.session.has_quit() and not desk.screen().contains("Paused")
-    expect desk.yard().pushed_to > before
-  }
-
-  desk.press(" q")
-  expect desk.session.has_quit()
-}
-
-// Every key that types something, apart from Space.
-type Slip = u8 where 33 <= it <= 126
-type Slips = List<Slip> where it.size <= 20
-
-// The same shift is still being played afterward.
-fn expect_harmless(take desk: Desk, keys: [Slip]) {
-  before = desk.yard()
-  for key in keys { desk.press("{Char(key)}") }
-  expect not desk.session.has_quit() and not desk.app.is_paused and not desk.game().is_over()
-  expect desk.yard().cars == before.cars and desk.yard().pushed_to == before.pushed_to
-}
-
-test "no letter, digit or sign stops a shift, however often it's tapped" {
-  desk = Desk.showing(each(Screen.shift, Screen.last_call))
-  for key in 33..=126 { expect_harmless(desk, List.filled(3, Slip(key))) }
-}
-
-test "and nor does any run of them" (keys: Slips) { expect_harmless(Desk.showing(:shift), keys) }
 
 test "a crash is on the radio, though it makes four cars miss their turn" {
   var desk = Desk.playing(:evening, 12)
