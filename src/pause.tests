@@ -1,5 +1,5 @@
-import ./cut { Car, is_in_brake, tick }
-import ./desk { Desk, Screen }
+import ./cut { Car }
+import ./desk { Desk }
 import ./shift { Shift }
 
 // The first column and the end of each tag and each mark for broken crates in a row of the yard.

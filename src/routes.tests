@@ -1,7 +1,7 @@
 // The number keys, which set the route to a track.
-import ./cut { Car, is_in_brake, tick }
+import ./cut { is_in_brake, tick }
 import ./desk { Desk, Screen }
-import ./layout { Line, Switches, Track }
+import ./layout { Line, Track }
 import ./look
 import ./player
 

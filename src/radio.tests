@@ -1,0 +1,48 @@
+import ./cut { tick }
+import ./desk { Desk }
+
+test "the radio says why a switch didn't move" {
+  var desk = Desk.playing(:day, 1)
+  while not desk.yard().is_locked(:first) { desk.wait(tick) }
+  desk.press("s")
+  expect desk.screen().contains("Switch s can't move while a car is on it.")
+}
+
+test "a stranded car is on the radio" {
+  var desk = Desk.playing(:day, 1)
+  if desk.yard().cars[0].train is :c | :d { desk.press("s") }
+  if desk.yard().cars[0].train is :b | :d { desk.press("wx") }
+  while not desk.yard().cuts.any(cut => cut.is_at_rest()) {
+    if desk.yard().cuts.first() is some(cut) and cut.speed > 2000 { desk.press("um") }
+    desk.wait(tick)
+  }
+
+  expect desk.screen().contains("#1 stopped short of its train.")
+}
+
+test "a crash is on the radio and in the score" {
+  var desk = Desk.playing(:day, 1)
+  while desk.yard().contacts.is_empty() { desk.wait(tick) }
+  crates = desk.yard().crates_broken()
+  expect desk.screen().contains("Crates broken {crates}")
+  expect desk.screen().contains("#1 hit at ") and desk.screen().contains("broke {crates} crates!")
+}
+
+test "a crash is on the radio, though it makes four cars miss their turn" {
+  var desk = Desk.playing(:evening, 12)
+  desk.press("3")
+  desk.wait(48s)
+  for _ in 0..33s.ms() / tick.ms() {
+    desk.press("j")
+    desk.wait(tick)
+  }
+
+  desk.wait(7s)
+  expect desk.screen().contains("Crates broken 34")
+  desk.wait_for("Crates broken 35")
+  radio = desk.screen().lines()[18..22].map(row => "{row}")
+  expect radio[0].contains("#10 hit at ") and radio[0].contains("broke 1 crate!")
+  for at in 1..4 {
+    expect radio[at].contains("#{10 + at} missed the turn for Dover.")
+  }
+}
