@@ -85,6 +85,17 @@ pub fn Desk.cells(edit self) -> List<List<Char>> {
   frame.text().lines().map(row => row.pad_end(frame.columns).char_list())
 }
 
+// The four rows that the radio has during a shift, oldest first.
+pub fn Desk.radio(edit self) -> List<Text> { @screen().lines()[18..22].map(row => "{row.trim()}") }
+
+// The numbers on the spills of broken crates, row by row.
+pub fn Desk.spills(edit self) -> List<Int> {
+  @screen().split('*').list()[1..].map(rest => {
+    rest[..rest.bytes.find_where(byte => not byte.is_digit()) else rest.size].to_int()
+      else panic("a spill has no number")
+  })
+}
+
 pub fn Desk.press(edit self, keys: Str) {
   @session.send_keys(if @has_caps_lock { keys.upper_ascii() } else { keys })
   _ = @screen()

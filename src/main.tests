@@ -12,6 +12,13 @@ with Env = FakeEnv.new(),
   Stdout, Console = FakeStdout.new(),
   Terminal = FakeTerminal.new()
 
+// The list of the next cars, as the terminal had it just before the first pause was drawn.
+fn next_cars_at_pause() -> List<Text> {
+  var screen = tui.Pane.new(80, 24, 0)
+  _ = screen.push(Stdout.out.cut_bytes("Paused").0)
+  screen.frame(0).text().lines()[13..17].map(row => "{row.trim()}")
+}
+
 test "q quits, and the terminal is put back" {
   // If the q were lost, the program would rightly keep running.
   run_as_written()
@@ -64,14 +71,21 @@ test "--seed decides the cars" {
   Stdin.after(2s, " ")
   Stdin.after(3s, "q")
   expect main() == 0
-
-  // The screen is read at the pause, before the terminal is put back.
-  var screen = tui.Pane.new(80, 24, 0)
-  _ = screen.push(Stdout.out.cut_bytes("Paused").0)
-  rows = screen.frame(0).text().lines()
+  rows = next_cars_at_pause()
   for at, car in Shift.day.deal(u64(seed)).cars.first_items(4) {
-    expect rows[13 + at].contains("{car.weight.tons} t, {car.train.town}")
+    expect rows[at].contains("{car.weight.tons} t, {car.train.town}")
   }
+}
+
+test "the seed after the largest is 0" {
+  run_as_written()
+  Env.arguments = ["--seed", "18446744073709551615"]
+  Stdin.after(1s, "1")
+  Stdin.after(2s, " t1")  // These come at once, so this pause is never drawn.
+  Stdin.after(3s, " ")
+  Stdin.after(4s, "q")
+  expect main() == 0
+  expect next_cars_at_pause().map(row => "{row.cut(' ').0}") == ["[C≡]", "[D≡]", "[D-]", "[C=]"]
 }
 
 test "a seed that isn't a whole number from 0 up is refused" {

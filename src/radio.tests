@@ -8,6 +8,17 @@ test "the radio says why a switch didn't move" {
   expect desk.screen().contains("Switch s can't move while a car is on it.")
 }
 
+test "a gentle coupling is on the radio, with its speed" {
+  var desk = Desk.playing(:day, 7)
+  desk.press("3")
+  desk.wait(9s)
+  desk.press("j")
+  desk.wait(13500ms)
+  expect not desk.screen().contains("coupled")
+  desk.wait(1s)
+  expect desk.radio().has("[C-] #1 coupled gently, at 3.8 mph.")
+}
+
 test "a stranded car is on the radio" {
   var desk = Desk.playing(:day, 1)
   if desk.yard().cars[0].train is :c | :d { desk.press("s") }
@@ -40,7 +51,7 @@ test "a crash is on the radio, though it makes four cars miss their turn" {
   desk.wait(7s)
   expect desk.screen().contains("Crates broken 34")
   desk.wait_for("Crates broken 35")
-  radio = desk.screen().lines()[18..22].map(row => "{row}")
+  radio = desk.radio()
   expect radio[0].contains("#10 hit at ") and radio[0].contains("broke 1 crate!")
   for at in 1..4 {
     expect radio[at].contains("#{10 + at} missed the turn for Dover.")

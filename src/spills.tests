@@ -1,13 +1,5 @@
 import ./desk { Desk }
 
-// The numbers on the marks for broken crates, row by row.
-fn Desk.marks(edit self) -> List<Int> {
-  @screen().split('*').list()[1..].map(rest => {
-    rest[..rest.bytes.find_where(byte => not byte.is_digit()) else rest.size].to_int()
-      else panic("a mark has no number")
-  })
-}
-
 test "a crash on the way to Cedar is added to the mark of one on the way to Alder" {
   var desk = Desk.playing(:night, 7)
   desk.skip_to_the_end()
@@ -17,8 +9,28 @@ test "a crash on the way to Cedar is added to the mark of one on the way to Alde
   desk.press("3")
   desk.skip_to_the_end()
   expect desk.screen().contains("Last call") and desk.screen().contains("Crates broken 132")
-  expect desk.marks().sum() == 132
+  expect desk.spills().sum() == 132
   expect desk.screen().lines()[10..13].any(row => row.contains("*9"))
+}
+
+test "a spill moves out of the way of a switch that's thrown, and back again" {
+  var desk = Desk.playing(:night, 7)
+  desk.skip_to_the_end()
+  _ = desk.screen()
+  desk.press("a")
+  desk.wait(3s)
+  brake_row = 10
+  expect desk.screen().lines()[brake_row].contains("j brake")
+  column = desk.screen().lines()[brake_row].cut_text("*5").0.char_count()
+  for (keys, row, other_row) in [
+    ("", brake_row, brake_row + 1),
+    ("s", brake_row + 1, brake_row),
+    ("s", brake_row, brake_row + 1),
+  ] {
+    desk.press(keys)
+    expect desk.cells()[row][column..column + 2] == ['*', '5']
+    expect desk.cells()[other_row][column] != '*' and desk.spills().sum() == 65
+  }
 }
 
 test "a mark for broken crates is left out while a tag, a car or a cross is in its way" {

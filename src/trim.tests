@@ -3,6 +3,25 @@ import ./cut { tick }
 import ./desk { Desk, Screen }
 import ./layout { Switches }
 
+// Sends the first car to Cedar, and strands it with this many taps of the lower brake. They begin
+// 12.5 seconds into the shift, and this stops at 15.
+fn Desk.with_first_car_stranded(taps: Size) -> Desk {
+  var desk = Desk.playing(:day, 7)
+  desk.press("3")
+  desk.wait(12_500ms)
+  desk.tap("m", taps)
+  desk.wait(2500ms - 250ms * taps)
+  desk
+}
+
+// The radio comes to say this, within half a second of this long from now.
+fn Desk.expect_news_after(edit self, time: Duration, line: Str) {
+  @wait(time - 500ms)
+  expect not @radio().has(line)
+  @wait(1s)
+  expect @radio().has(line)
+}
+
 test "each track's letter calls the trim engine, and the radio says why it won't come" {
   (key, town) = each(("a", "Alder"), ("b", "Birch"), ("c", "Cedar"), ("d", "Dover"))
   var desk = Desk.playing(:day, 1)
@@ -40,6 +59,57 @@ test "the screen follows the trim engine from its call until it has gone" {
   desk.wait(3s)
   expect desk.screen().lines()[1].trim() == "Trims left 2"
   expect not desk.screen().contains("TRIM") and not desk.screen().contains("«")
+}
+
+test "a trim that only shoves a car home says nothing of pulling" {
+  var desk = Desk.with_first_car_stranded(taps: 6)
+  desk.press("1")
+  desk.wait(15s)
+  desk.press("c")
+  expect desk.screen().lines()[1].contains("Trim engine called to Cedar")
+  expect not desk.screen().contains("pull")
+  desk.expect_news_after(12_500ms, "The trim engine shoved 1 car home on Cedar.")
+  expect desk.screen().contains("Trims left 2")
+}
+
+test "the radio says that no trim was used, if another car pushes the stranded one home" {
+  var desk = Desk.with_first_car_stranded(taps: 5)
+  desk.press("1")
+  desk.wait(19s)
+  desk.press("3")
+  desk.wait(3s)
+  desk.press("c")
+  desk.expect_news_after(15s, "Cedar no longer needs trimming, so no trim was used.")
+  expect desk.yard().cuts.any(cut => cut.is_home() and cut.cars.map(car => car.number) == [1, 5])
+  expect desk.screen().contains("Trims left 3")
+}
+
+test "one trim can shove some cars and pull others, and leaves their broken crates where they fell" {
+  var desk = Desk.with_first_car_stranded(taps: 8)
+  desk.wait(15s)
+  desk.press("c")
+  desk.expect_news_after(16s, "The trim engine shoved 2 cars home and pulled 2 cars back on Cedar.")
+  rows = desk.screen().lines().map(row => "{row}")
+  expect rows[0].contains("Cars 2/12") and rows[0].contains("Crates broken 13")
+  expect rows[11].contains("3 Cedar") and rows[12].contains("*4") and rows[12].contains("*9")
+}
+
+test "once no trims are left, a track doesn't show its key, and the radio says why" {
+  var desk = Desk.playing(:day, 3)
+  for left in reverse 0..3 {
+    desk.wait_for("a trim")
+    desk.wait(1s)
+    desk.press("a")
+    desk.wait_for("Trims left {left}")
+  }
+
+  while not desk.yard().cuts.any(cut => cut.line == :a and cut.cars.any(car => car.train != :a)) {
+    desk.wait(tick)
+  }
+
+  expect not desk.screen().contains("a trim")
+  desk.press("a")
+  expect desk.radio().has("No trims are left.")
 }
 
 test "the same cars can be pulled three times, and then there's no last call" {

@@ -19,6 +19,26 @@ test "a retry has the same cars, and a new shift has others" {
   expect desk.yard().cars != fresh.cars and not desk.screen().contains("Paused")
 }
 
+test "Space and Esc do nothing at the final list, and the title then deals the next seed's cars" {
+  var desk = Desk.playing(:day, 3)
+  desk.wait_for("Last call")
+  desk.press("\r")
+  list = desk.screen()
+  expect list.contains("Cars misrouted: 9") and list.contains("Crates broken: 53")
+  expect list.lines()[21].contains("Set each switch as soon as the car before has cleared it.")
+
+  before = desk.app
+  for key in [" ", "\x1b"] {
+    desk.press(key)
+    expect desk.screen() == list and desk.app == before
+  }
+
+  desk.press("t1")
+  expect desk.yard().cars == Shift.day.deal(4).cars
+  expect desk.screen().lines()[13..17].map(row => "{row.trim().cut(' ').0}")
+    == ["[B-]", "[D≡]", "[A-]", "[D-]"]
+}
+
 test "the shift waits while the terminal is too small" {
   var desk = Desk.playing(:day, 1)
   desk.session.resize(each((79, 24), (80, 23)))
