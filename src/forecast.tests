@@ -1,5 +1,6 @@
-import random
+import ./careless { CarelessPlayer, Habits, Rate }
 import ./cut { Car, Cut, Weight }
+import ./game { Game }
 import ./layout { Junction, Side, Track }
 import ./report { Report }
 import ./shift { Shift }
@@ -150,25 +151,14 @@ fn check_each_tag(yard: Yard) -> List<Arrival> {
   checked
 }
 
-// How many ticks in a hundred have a key of each kind.
-type Rate = Int where 0 <= it <= 40
-
 // Presses keys at random while there are cars to come, and every so often checks that each tag
 // would come true. Returns what those tags said.
-fn check_tags(
-  shift: Shift,
-  seed: u64,
-  throws: Rate,
-  squeezes: Rate,
-  period: Size,
-) -> List<Arrival> {
-  var yard = shift.deal(seed), rng = random.new(seed), checked = List<Arrival>()
+fn check_tags(shift: Shift, seed: u64, habits: Habits, period: Size) -> List<Arrival> {
+  var game = Game.new(shift, seed), careless = CarelessPlayer.new(seed, habits)
+  var checked = List<Arrival>()
   for _ in 0..(shift.car_count() + 1) * shift.headway {
-    junction = Junction.all[rng.below(3)]
-    if rng.below(100) < squeezes { yard.squeeze(junction) }
-    if rng.below(100) < throws { _ = yard.throw(junction) }
-    yard.advance()
-    if rng.below(period) == 0 { checked.append(check_each_tag(yard)) }
+    careless.play_tick(edit game)
+    if careless.one_in(period) { checked.append(check_each_tag(game.yard)) }
   }
 
   checked
@@ -178,7 +168,7 @@ test "tags of every kind come true on careless shifts" {
   shift = each(Shift.all)
   var checked = List<Arrival>()
   for (throws, squeezes) in [(0, 5), (2, 0), (2, 10), (5, 20), (20, 40)] {
-    checked.append(check_tags(shift, 1, throws, squeezes, period: 50))
+    checked.append(check_tags(shift, 1, Habits { throws, squeezes }, period: 50))
   }
 
   expect checked.has(:short) and checked.any(tag => tag is :gentle(_))
@@ -191,7 +181,7 @@ test "every tag comes true, whatever was pressed before" (
   throws: Rate,
   squeezes: Rate,
 ) {
-  _ = check_tags(shift, seed, throws, squeezes, period: 400)
+  _ = check_tags(shift, seed, Habits { throws, squeezes }, period: 400)
 }
 
 // Cars that are braked at the top bunch up at the switches, which keys at random seldom make them

@@ -1,8 +1,7 @@
-import random
+import ./careless { CarelessPlayer, Habits, Rate }
 import ./cut { Weight }
 import ./game { Game }
 import ./layout { Switches }
-import ./shift { Shift }
 import ./yard { Waybill }
 
 fn one_car(train: Track, weight: Weight) -> Yard { Yard.new([Waybill { train, weight }], 100) }
@@ -410,15 +409,14 @@ test "tags are whole and apart in any queue of cars" (track: Track, queue: List<
 }
 
 test "tags are whole and apart on careless night shifts, and hide no car on the hump" {
-  (seed, squeezes) = each((7, 15), (7, 30), (8, 45))
-  var yard = Shift.night.deal(u64(seed)), rng = random.new(u64(seed)), shown = 0
-  while not yard.is_over() {
-    junction = Junction.all[rng.below(3)]
-    if not yard.waiting().is_empty() and rng.below(100) < squeezes { yard.squeeze(junction) }
-    if rng.below(100) < 5 { _ = yard.throw(junction) }
-    yard.advance()
-    if rng.below(10) != 0 { continue }
+  (seed, squeezes) = each<(u64, Size)>((7, 15), (7, 30), (8, 45))
+  var game = Game.new(:night, seed), shown = 0
+  var careless = CarelessPlayer.new(seed, Habits { throws: 5, squeezes })
+  while not game.yard.is_over() {
+    careless.play_tick(edit game, may_brake: not game.yard.waiting().is_empty())
+    if not careless.one_in(10) { continue }
 
+    yard = game.yard
     shown += check_cuts(yard.cuts, forecast.arrivals(yard))
     if yard.waiting().first() is some(next) and yard.pushed_to >= car_length {
       expect_car(cells_of(draw(yard)), next, :lead, yard.pushed_to)
@@ -473,14 +471,11 @@ fn check_trim(yard: Yard, engine: Engine) -> Int? {
 test "the trim engine and its marks hide nothing, on careless night shifts" {
   var engine_rows = Set<Int>()
   for seed in 0..12 {
-    var game = Game.new(:night, u64(seed)), rng = random.new(u64(seed))
+    habits = Habits { throws: seed / 3, squeezes: 5, calls: :in_ten_thousand(10) }
+    var game = Game.new(:night, u64(seed)), careless = CarelessPlayer.new(u64(seed), habits)
     while not game.is_over() {
-      junction = Junction.all[rng.below(3)]
-      if not game.yard.waiting().is_empty() and rng.below(100) < 5 { game.squeeze(junction) }
-      if rng.below(1000) < seed * seed / 4 { game.throw(junction) }
-      if game.is_last_call() or rng.below(1000) == 0 { game.call(Track.all[rng.below(4)]) }
-      game.advance()
-      if rng.below(100) != 0 and game.engine is not :working(_, 1) { continue }
+      careless.play_tick(edit game, may_brake: not game.yard.waiting().is_empty())
+      if not careless.one_in(100) and game.engine is not :working(_, 1) { continue }
       if check_trim(game.yard, game.engine) is some(row) { engine_rows.add(row) }
     }
   }
@@ -531,22 +526,13 @@ fn check_marks_among_cars(yard: Yard, engine: Engine) -> Int {
   left_out
 }
 
-// How many ticks in a hundred have a key of each kind.
-type Rate = Int where 0 <= it <= 40
-
 // Returns how many times a mark was left out of a picture.
 fn check_careless_night(seed: u64, throws: Rate, squeezes: Rate, period: Size) -> Int {
-  var game = Game.new(:night, seed), rng = random.new(seed), left_out = 0
+  habits = Habits { throws, squeezes, calls: :throughout_a_last_call }
+  var game = Game.new(:night, seed), careless = CarelessPlayer.new(seed, habits), left_out = 0
   while not game.is_over() {
-    junction = Junction.all[rng.below(3)]
-    if game.yard.humped < game.yard.cars.size and rng.below(100) < squeezes {
-      game.squeeze(junction)
-    }
-
-    if rng.below(100) < throws { game.throw(junction) }
-    if game.is_last_call() { game.call(Track.all[rng.below(4)]) }
-    game.advance()
-    if rng.below(period) == 0 { left_out += check_marks_among_cars(game.yard, game.engine) }
+    careless.play_tick(edit game, may_brake: game.yard.humped < game.yard.cars.size)
+    if careless.one_in(period) { left_out += check_marks_among_cars(game.yard, game.engine) }
   }
 
   left_out

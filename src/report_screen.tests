@@ -1,8 +1,7 @@
-import random
 import ./app { App }
+import ./careless { CarelessPlayer, Habits }
 import ./contact { Contact }
 import ./cut { Cut, Speed, Weight }
-import ./layout { Junction }
 import ./player
 import ./view
 import ./yard { Waybill, Yard }
@@ -108,17 +107,9 @@ fn expect_whole_list(screen: Str, list: Report) {
   expect words_on(screen) == "{words_for(list)} {verdict(list).text}"
 }
 
-// `throws` and `squeezes` are how many ticks in a hundred have a key of each kind.
-fn careless_night(seed: u64, throws: Int, squeezes: Int, uses_trims: Bool = false) -> Game {
-  var game = Game.new(:night, seed), rng = random.new(seed)
-  while not game.is_over() {
-    junction = Junction.all[rng.below(3)]
-    if rng.below(100) < squeezes { game.squeeze(junction) }
-    if rng.below(100) < throws { game.throw(junction) }
-    if uses_trims and game.is_last_call() { game.call(Track.all[rng.below(4)]) }
-    game.advance()
-  }
-
+fn careless_night(seed: u64, habits: Habits) -> Game {
+  var game = Game.new(:night, seed), careless = CarelessPlayer.new(seed, habits)
+  while not game.is_over() { careless.play_tick(edit game) }
   game
 }
 
@@ -131,7 +122,7 @@ fn smallest_screen(game: Game) -> Text {
 // These are among the longest lists of 30,000 shifts that were played at random.
 test "a night with strays, stranded cars and crashes together is listed in full" {
   (seed, throws, squeezes) = each((789, 1, 3), (543, 5, 5), (385, 20, 5))
-  game = careless_night(u64(seed), throws, squeezes)
+  game = careless_night(u64(seed), Habits { throws, squeezes })
   list = Report.new(game.yard)
   expect list.misrouted.size >= 19 and list.stranded.size >= 1 and list.crashes.size >= 21
 
@@ -141,12 +132,13 @@ test "a night with strays, stranded cars and crashes together is listed in full"
 }
 
 test "any careless night is listed in full" (seed: u64, throws: u8, squeezes: u8) {
-  game = careless_night(seed, throws % 21, squeezes % 8)
+  game = careless_night(seed, Habits { throws: throws % 21, squeezes: squeezes % 8 })
   expect_whole_list(smallest_screen(game), Report.new(game.yard))
 }
 
 test "any careless night with trims is listed in full" (seed: u64, throws: u8, squeezes: u8) {
-  game = careless_night(seed, throws % 21, squeezes % 8, uses_trims: true)
+  habits = Habits { throws: throws % 21, squeezes: squeezes % 8, calls: :throughout_a_last_call }
+  game = careless_night(seed, habits)
   expect_whole_list(smallest_screen(game), Report.new(game.yard))
 }
 
