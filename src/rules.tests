@@ -1,6 +1,6 @@
 // Plays whole shifts at random, while an inspector checks the rules after every tick and every key.
 // The inspector follows single cars, from the spec's words, and calls none of the yard's rules.
-import random
+import ./careless { CarelessPlayer, Habits, Press, Rate }
 import ./cut { Car, Speed }
 import ./game { Game }
 import ./layout { Junction, Line, Side, Track, cell }
@@ -246,49 +246,6 @@ fn Inspector.check_report(self, yard: Yard) {
   expect @cars.all(each => each.speed == 0)
 }
 
-// How many ticks in a hundred have a key of each kind, from none to frantic.
-type Rate = Int where 0 <= it <= 40
-
-// Keys are pressed for as long as the cars should take. The shift then has as long again to end,
-// and two minutes more.
-fn play_at_random(shift: Shift, seed: u64, throws: Rate, squeezes: Rate) {
-  var yard = shift.deal(seed), rng = random.new(seed), ticks = 0
-  var inspector = Inspector { hump_speed: car_length / shift.headway, waiting: yard.cars }
-  busy_ticks = (shift.car_count() + 2) * shift.headway
-  while not yard.is_over() {
-    expect ticks < 2 * busy_ticks + 2400
-    junction = Junction.all[rng.below(3)]
-    if ticks < busy_ticks and rng.below(100) < squeezes {
-      yard.squeeze(junction)
-      inspector.note_squeeze(junction)
-    }
-
-    if ticks < busy_ticks and rng.below(100) < throws {
-      before = yard.switches
-      _ = yard.throw(junction)
-      expect (yard.switches == before) == inspector.has_car_on(junction)
-    }
-
-    yard.advance()
-    inspector.watch(yard)
-    ticks += 1
-  }
-
-  inspector.check_report(yard)
-}
-
-test "the rules hold through a whole shift, at every pace of play" {
-  play_at_random(each(Shift.all), u64(each(0..3)), each(0, 2, 40), each(0, 3, 10, 40))
-}
-
-test "the rules hold through a day shift, whatever is pressed" (
-  seed: u64,
-  throws: Rate,
-  squeezes: Rate,
-) {
-  play_at_random(:day, seed, throws, squeezes)
-}
-
 // The car has stopped, and the slope wouldn't start it again.
 fn Inspector.is_at_rest(self, watched: Watched) -> Bool {
   if watched.speed > 0 { return false }
@@ -381,48 +338,41 @@ fn Inspector.set_route(self, edit game: Game, track: Track) {
   }
 }
 
-// As `play_at_random`, with calls in that many of ten thousand ticks, and more in a last call.
-// After a trim, the other keys are pressed for as long as the waiting cars should take.
-fn play_with_trims(
-  shift: Shift,
-  seed: u64,
-  throws: Rate,
-  squeezes: Rate,
-  calls: Rate,
-  routes: Rate = 0,
-) -> Report {
-  var game = Game.new(shift, seed), rng = random.new(seed), ticks = 0
+fn Inspector.press(edit self, edit game: Game, key: Press) {
+  match key {
+    :squeeze(junction) => {
+      game.squeeze(junction)
+      @note_squeeze(junction)
+    }
+    :throw(junction) => {
+      before = game.yard.switches
+      game.throw(junction)
+      expect (game.yard.switches == before) == @has_car_on(junction)
+    }
+    :route(track) => @set_route(edit game, track)
+    :call(track) => {
+      game.call(track)
+      @note_call(track)
+    }
+  }
+}
+
+// The brakes are squeezed for as long as the waiting cars should take, at first and after each
+// trim. The shift then has as long again to end, and two minutes more.
+fn inspect_careless_shift(shift: Shift, seed: u64, habits: Habits) -> Report {
+  var game = Game.new(shift, seed), careless = CarelessPlayer.new(seed, habits)
   var inspector = Inspector { hump_speed: car_length / shift.headway, waiting: game.yard.cars }
   var busy_ticks = (shift.car_count() + 2) * shift.headway
   while not game.is_over() {
-    expect ticks < 2 * busy_ticks + 2400
-    junction = Junction.all[rng.below(3)]
-    if ticks < busy_ticks and rng.below(100) < squeezes {
-      game.squeeze(junction)
-      inspector.note_squeeze(junction)
-    }
-
-    if rng.below(100) < throws {
-      before = game.yard.switches
-      game.throw(junction)
-      expect (game.yard.switches == before) == inspector.has_car_on(junction)
-    }
-
-    if routes > 0 and rng.below(100) < routes {
-      inspector.set_route(edit game, Track.all[rng.below(4)])
-    }
-
-    if rng.below(10_000) < calls * if game.is_last_call() { 50 } else { 1 } {
-      track = Track.all[rng.below(4)]
-      game.call(track)
-      inspector.note_call(track)
+    expect inspector.ticks < 2 * busy_ticks + 2400
+    for key in careless.next_keys(game, may_brake: inspector.ticks < busy_ticks) {
+      inspector.press(edit game, key)
     }
 
     trims = inspector.trims
     inspector.advance(edit game)
-    ticks += 1
     if inspector.trims > trims {
-      busy_ticks = ticks + (inspector.waiting.size + 2) * shift.headway
+      busy_ticks = inspector.ticks + (inspector.waiting.size + 2) * shift.headway
     }
   }
 
@@ -430,9 +380,26 @@ fn play_with_trims(
   Report.new(game.yard)
 }
 
+test "the rules hold through a whole shift, at every pace of play" {
+  habits = Habits { throws: each(0, 2, 40), squeezes: each(0, 3, 10, 40) }
+  _ = inspect_careless_shift(each(Shift.all), u64(each(0..3)), habits)
+}
+
+test "the rules hold through a day shift, whatever is pressed" (
+  seed: u64,
+  throws: Rate,
+  squeezes: Rate,
+) {
+  _ = inspect_careless_shift(:day, seed, Habits { throws, squeezes })
+}
+
 test "the rules hold through whole shifts with trims, at every pace of play" {
   (shift, throws, squeezes) = (each(Shift.all), each(0, 2, 40), each(0, 10, 40))
-  lists = [0, 10, 40].map(calls => play_with_trims(shift, u64(calls), throws, squeezes, calls))
+  lists = [0, 10, 40].map(calls => {
+    habits = Habits { throws, squeezes, calls: :in_ten_thousand(calls) }
+    inspect_careless_shift(shift, u64(calls), habits)
+  })
+
   expect lists.any(list => list.trims_used == 3 and list.cars_pulled > 0)
 }
 
@@ -442,10 +409,12 @@ test "the rules hold through a day shift with trims, whatever is pressed" (
   squeezes: Rate,
   calls: Rate,
 ) {
-  _ = play_with_trims(:day, seed, throws, squeezes, calls)
+  habits = Habits { throws, squeezes, calls: :in_ten_thousand(calls) }
+  _ = inspect_careless_shift(:day, seed, habits)
 }
 
 test "the rules hold through whole shifts with route keys among the others" {
   (shift, throws, squeezes, routes) = (each(Shift.all), each(0, 2), each(0, 10, 40), each(2, 40))
-  _ = play_with_trims(shift, u64(routes + squeezes), throws, squeezes, calls: 20, routes: routes)
+  habits = Habits { throws, squeezes, routes, calls: :in_ten_thousand(20) }
+  _ = inspect_careless_shift(shift, u64(routes + squeezes), habits)
 }
