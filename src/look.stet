@@ -60,10 +60,10 @@ pub fn car(shown: Car) -> Run {
 }
 
 // Stands at both ends of a car that the trim engine will pull.
-pub const pull_mark = "«"
+pub const pull_arrow = "«"
 
 pub fn car_to_pull(shown: Car) -> Run {
-  Run { ..car(shown), text: "{pull_mark}{shown.train.letter}{load(shown.weight)}{pull_mark}" }
+  Run { ..car(shown), text: "{pull_arrow}{shown.train.letter}{load(shown.weight)}{pull_arrow}" }
 }
 
 // In miles an hour. It's rounded up, so a speed that breaks a crate never reads as 4.0.

@@ -2,7 +2,7 @@ import ./cut { Car }
 import ./desk { Desk }
 import ./shift { Shift }
 
-// The first column and the end of each tag and each mark for broken crates in a row of the yard.
+// The first column and the end of each tag and each spill in a row of the yard.
 fn labels_in(chars: [Char]) -> List<(Int, Int)> {
   var labels = List<(Int, Int)>()
   for at, char in chars {
@@ -19,7 +19,7 @@ fn labels_in(chars: [Char]) -> List<(Int, Int)> {
   labels
 }
 
-// Pauses, and resumes. Returns how many tags and marks the side of the box would have cut.
+// Pauses, and resumes. Returns how many tags and spills the side of the box would have cut.
 fn Desk.check_pause(edit self) -> Int {
   running = @cells()
   @press(" ")
@@ -57,7 +57,7 @@ test "a pause stops the clock and the levers, and Space or Esc begins or ends on
   expect desk.yard().pushed_to > before.pushed_to
 }
 
-test "the box of a pause leaves no part of a mark showing" {
+test "the box of a pause leaves no part of a spill showing" {
   var seed: u64 = 0
   while Shift.day.deal(seed).cars[0] != Car { number: 1, train: :a, weight: :heavy } { seed += 1 }
   var desk = Desk.playing(:day, seed)
@@ -77,7 +77,7 @@ test "the box of a pause leaves no part of a mark showing" {
   expect desk.screen().lines()[12].contains("*12✗ mixed")
 }
 
-test "in a pause, each tag and mark is whole or left out, in a terminal of any size" {
+test "in a pause, each tag and spill is whole or left out, in a terminal of any size" {
   set_time_limit(120s)
   size = each((80, 24), (81, 25), (83, 26), (120, 41))
   var cut = 0

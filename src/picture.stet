@@ -5,7 +5,7 @@ import ./cut { Car, Cut }
 import ./forecast { Arrival }
 import ./layout { Junction, Line, Side, Track, car_length, cell, leads_to, track_end }
 import ./look
-import ./marks { Mark, Placed }
+import ./sign_layout { Placed, Sign }
 import ./report
 import ./trim { Engine }
 import ./yard { Yard }
@@ -28,7 +28,7 @@ const live_rail = Style { bold: true }
 const idle_rail = Style { color: :numbered(240) }
 const grass = Style { color: :green, dim: true }
 
-// `covered` has the cells that something will be put on top of. A tag or a mark that reaches in
+// `covered` has the cells that something will be put on top of. A sign or a spill that reaches in
 // there is left out, so that no part of one can stick out.
 pub fn draw(yard: Yard, engine: Engine = :idle, covered: [Span] = []) -> Frame {
   var frame = Frame.new((columns, rows))
@@ -41,12 +41,12 @@ pub fn draw(yard: Yard, engine: Engine = :idle, covered: [Span] = []) -> Frame {
   for track in Track.all { draw_engine(edit frame, report.train_on(yard, track)) }
   backdrop = cells_of(frame)
   draw_waiting(edit frame, yard)
-  tags = draw_cuts(edit frame, yard.cuts, forecast.arrivals(yard), covered)
+  signs = draw_cuts(edit frame, yard.cuts, forecast.arrivals(yard), covered)
   for track in Track.all { draw_trim_key(edit frame, yard, track, engine) }
-  if engine.track() is some(track) { mark_cars_to_pull(edit frame, yard, track) }
+  if engine.track() is some(track) { draw_cars_to_pull(edit frame, yard, track) }
   if engine is :working(track, _) { draw_trim_engine(edit frame, yard, track) }
-  kept_clear = tags.map(each => each.widened()) + covered
-  draw_broken_crates(edit frame, yard.contacts, backdrop, kept_clear)
+  kept_clear = signs.map(each => each.widened()) + covered
+  draw_spills(edit frame, yard.contacts, backdrop, kept_clear)
   frame
 }
 
@@ -172,7 +172,7 @@ fn draw_trim_key(edit frame: Frame, yard: Yard, track: Track, engine: Engine) {
   })
 }
 
-fn mark_cars_to_pull(edit frame: Frame, yard: Yard, track: Track) {
+fn draw_cars_to_pull(edit frame: Frame, yard: Yard, track: Track) {
   (_, pulled) = yard.plan_trim(track)
   for cut in yard.cuts {
     for place, car in cut.cars {
@@ -198,21 +198,21 @@ fn draw_trim_engine(edit frame: Frame, yard: Yard, track: Track) {
   frame.append("▙", look.warning)
 }
 
-// Broken crates that are shown by one mark. One of a single digit begins at `column`, and a longer
-// one may reach out to either side of that.
+// Broken crates that are shown as one number, such as `*2`. One of a single digit begins at
+// `column`, and a longer one may reach out to either side of that.
 data Spill { line: Line, column: Int, crates: Int }
 
-fn Spill.mark(self) -> Text { "*{@crates}" }
+fn Spill.text(self) -> Text { "*{@crates}" }
 
-fn Spill.reach(self) -> Int { @mark().size - 2 }
+fn Spill.reach(self) -> Int { @text().size - 2 }
 
-// By a switch, the marks of different lines can be given the same space.
+// By a switch, the spills of different lines can be given the same space.
 fn Spill.may_overlap(self, other: Spill, backdrop: [List<Char>]) -> Bool {
   (@column - other.column).abs() < 2 + @reach() + other.reach()
     and (@line == other.line or space_for(self, backdrop).overlaps(space_for(other, backdrop)))
 }
 
-// Cars often crash on the same spot after a trim, so marks that would cover each other are added
+// Cars often crash on the same spot after a trim, so spills that would cover each other are added
 // up.
 fn spills_from(contacts: [Contact], backdrop: [List<Char>]) -> List<Spill> {
   var spills = List<Spill>()
@@ -234,19 +234,14 @@ fn spills_from(contacts: [Contact], backdrop: [List<Char>]) -> List<Spill> {
   spills
 }
 
-// These go on last, so that nothing can cover a part of one. A mark is left out while anything has
+// These go on last, so that nothing can cover a part of one. A spill is left out while anything has
 // been drawn in its space, or any of that is to be kept clear.
-fn draw_broken_crates(
-  edit frame: Frame,
-  contacts: [Contact],
-  backdrop: [List<Char>],
-  kept_clear: [Span],
-) {
+fn draw_spills(edit frame: Frame, contacts: [Contact], backdrop: [List<Char>], kept_clear: [Span]) {
   cells = cells_of(frame)
   for spill in spills_from(contacts, backdrop) {
     space = space_for(spill, backdrop)
     if space.is_blank_in(cells) and space.is_clear_of(kept_clear) {
-      frame.put(space.column, space.row, spill.mark(), look.bad)
+      frame.put(space.column, space.row, spill.text(), look.bad)
     }
   }
 }
@@ -258,7 +253,7 @@ fn space_for(spill: Spill, backdrop: [List<Char>]) -> Span {
   loop {
     row += 1
     for column in spill.column - spill.reach()..=spill.column {
-      space = Span { column, row, width: spill.mark().size }
+      space = Span { column, row, width: spill.text().size }
       if space.is_blank_in(backdrop) { return space }
     }
   }
@@ -285,35 +280,35 @@ fn draw_car(edit frame: Frame, car: Car, line: Line, nose: Int) {
   frame.put_row(column, row, [look.car(car)])
 }
 
-// The cars go on last, so that the space before a cross can't hide one. Returns where the tags and
-// crosses are.
+// The cars go on last, so that the space before a cross can't hide one. Returns where the signs
+// are.
 fn draw_cuts(
   edit frame: Frame,
   cuts: [Cut],
   arrivals: [Arrival?],
   covered: [Span] = [],
 ) -> List<Span> {
-  var marks_by_row = List.filled(rows, List<Mark>()), cars_by_row = List.filled(rows, List<Int>())
+  var signs_by_row = List.filled(rows, List<Sign>()), cars_by_row = List.filled(rows, List<Int>())
   for at, cut in cuts {
     for place in 0..cut.cars.size {
       (column, row) = car_cell(cut.line, cut.nose_of(place))
       cars_by_row[row].push(column)
-      marks_by_row[row - 1].append(marks_above(cut, place, column, arrivals[at]))
+      signs_by_row[row - 1].append(signs_above(cut, place, column, arrivals[at]))
     }
   }
 
-  var tags = List<Span>()
-  for row, in_row in marks_by_row {
-    placed = marks.arrange(in_row.sorted_by(mark => mark.car), cars_by_row[row])
-    draw_marks(edit frame, row, placed.filter(each => span_of(each, row).is_clear_of(covered)))
-    tags.append(placed.map(each => span_of(each, row)))
+  var spans = List<Span>()
+  for row, in_row in signs_by_row {
+    placed = sign_layout.arrange(in_row.sorted_by(sign => sign.car), cars_by_row[row])
+    draw_signs(edit frame, row, placed.filter(each => span_of(each, row).is_clear_of(covered)))
+    spans.append(placed.map(each => span_of(each, row)))
   }
 
   for cut in cuts {
     for place, car in cut.cars { draw_car(edit frame, car, cut.line, cut.nose_of(place)) }
   }
 
-  tags
+  spans
 }
 
 fn span_of(placed: Placed, row: Int) -> Span {
@@ -321,30 +316,30 @@ fn span_of(placed: Placed, row: Int) -> Span {
 }
 
 // Above a cut goes how it's going to arrive, and above each misrouted car a cross.
-fn marks_above(cut: Cut, place: Size, column: Int, arrival: Arrival?) -> List<Mark> {
-  var above = List<Mark>(), end = column
+fn signs_above(cut: Cut, place: Size, column: Int, arrival: Arrival?) -> List<Sign> {
+  var above = List<Sign>(), end = column
   if place == 0 and not cut.is_home() {
-    kind: marks.Kind = if arrival is none { :stuck } else { :forecast }
+    kind: sign_layout.Kind = if arrival is none { :stuck } else { :forecast }
     run = tag(arrival)
     end += run.text.char_count()
-    above.push(Mark { kind, run, car: column, usual: column })
+    above.push(Sign { kind, run, car: column, usual: column })
   }
 
   if report.fate(cut, cut.cars[place]) is :misrouted {
-    above.push(Mark { kind: :cross, run: cross, car: column, usual: end + 1 })
+    above.push(Sign { kind: :cross, run: cross, car: column, usual: end + 1 })
   }
 
   above
 }
 
-fn draw_marks(edit frame: Frame, row: Int, placed: [Placed]) {
+fn draw_signs(edit frame: Frame, row: Int, placed: [Placed]) {
   for at, each in placed {
-    // There may be a rail behind the space that sets a mark apart.
-    if each.mark.kind is :cross or (at > 0 and placed[at - 1].end() + 1 == each.column) {
-      frame.put(each.column - 1, row, " ", each.mark.run.style)
+    // There may be a rail behind the space that sets a sign apart.
+    if each.sign.kind is :cross or (at > 0 and placed[at - 1].end() + 1 == each.column) {
+      frame.put(each.column - 1, row, " ", each.sign.run.style)
     }
 
-    frame.put_row(each.column, row, [each.mark.run])
+    frame.put_row(each.column, row, [each.sign.run])
   }
 }
 

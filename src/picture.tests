@@ -23,7 +23,7 @@ test "the next cars are listed with their weights and trains" {
   expect draw(one_car(:c, :heavy)).text().contains("[C≡] 70 t, Cedar")
 }
 
-test "a car is drawn on the track that the switches sent it to, which is marked as the live one" {
+test "a car is drawn on the track that the switches sent it to, which is lit as the live one" {
   (track, thrown, row) = each<(Track, List<Junction>, Int)>(
     (:a, [], 2),
     (:b, [:upper], 6),
@@ -67,7 +67,7 @@ test "a close tag has the color of a short one" {
   expect tag(:close) == Run { ..tag(:short), text: "close" }
 }
 
-test "a misrouted car is marked" {
+test "a misrouted car has a cross" {
   var yard = one_car(:d, :light)
   yard.roll_to(21)
   expect not draw(yard).text().contains("✗")
@@ -75,7 +75,7 @@ test "a misrouted car is marked" {
   expect draw(yard).text().contains("✗")
 }
 
-test "a train with a stray among its cars is marked" {
+test "a train with a stray among its cars is shown as mixed" {
   var yard =
     Yard.new([Waybill { train: :b, weight: :heavy }, Waybill { train: :a, weight: :heavy }], 100)
   yard.roll_to(72)
@@ -96,11 +96,11 @@ test "crates that break beside a brake don't hide its key" {
 
 // For a picture that has no cars in the yard.
 fn draw_crashes(edit frame: Frame, contacts: [Contact]) {
-  draw_broken_crates(edit frame, contacts, cells_of(frame), [])
+  draw_spills(edit frame, contacts, cells_of(frame), [])
 }
 
-// A crash can't be staged at every spot, so the mark is drawn on the picture of an empty yard.
-test "a crash anywhere is marked close by, and covers nothing" {
+// A crash can't be staged at every spot, so the spill is drawn on the picture of an empty yard.
+test "a crash anywhere has its spill close by, which covers nothing" {
   var yard = Yard.new([], 100)
   if each(false, true) {
     for junction in Junction.all { expect yard.throw(junction) }
@@ -108,7 +108,7 @@ test "a crash anywhere is marked close by, and covers nothing" {
 
   line = each(Track.all).line
 
-  // A mark may reach a column farther to the right for each extra digit. One of three digits
+  // A spill may reach a column farther to the right for each extra digit. One of three digits
   // is too wide for the wedge of a switch, and there it goes below the other branch.
   (crashes, reach, max_rows) = each((1, 0, 3), (4, 1, 3), (40, 2, 5))
   bare = cells_of(draw(yard))
@@ -125,7 +125,7 @@ test "a crash anywhere is marked close by, and covers nothing" {
         expect bare[row][at] == ' '
         expect column - 4 <= at < column + reach
 
-        // This is from the crash itself, since a track slopes away from the ends of a long mark.
+        // This is from the crash itself, since a track slopes away from the ends of a long spill.
         expect (row - row_at(line, at.clamp(column - 2, column - 1))).abs() <= max_rows
         added.push_char(char)
       }
@@ -135,7 +135,7 @@ test "a crash anywhere is marked close by, and covers nothing" {
   }
 }
 
-test "marks for crates that would cover each other are added up, and others stay apart" {
+test "spills that would cover each other are added up, and others stay apart" {
   car = Car { number: 1, train: :a, weight: :light }
   crashes = [72, 68, 72, 60, 59, 50, 48, 50].map(column => Contact {
     car,
@@ -150,20 +150,20 @@ test "marks for crates that would cover each other are added up, and others stay
     == ["*15", "*10", "*5", "*10"]
 }
 
-// A mark for broken crates, as it's read from a picture.
+// A spill of broken crates, as it's read from a picture.
 data Seen { column: Int, row: Int, crates: Int }
 
 fn Seen.end(self) -> Int { @column + "*{@crates}".size }
 
 // Every star has to have a number.
-fn marks_in(cells: [List<Char>]) -> List<Seen> {
+fn spills_in(cells: [List<Char>]) -> List<Seen> {
   var seen = List<Seen>()
   for row, chars in cells {
     for column, char in chars {
       if char != '*' { continue }
       rest = chars[column + 1..]
       digits = rest[..rest.find_where(each => not each.is_digit()) else rest.size]
-      crates = digits.map(each => "{each}").join("").to_int() else panic("a mark has no number")
+      crates = digits.map(each => "{each}").join("").to_int() else panic("a spill has no number")
       seen.push(Seen { column, row, crates })
     }
   }
@@ -181,16 +181,16 @@ fn empty_yard(switches: Switches) -> Frame {
   draw(yard)
 }
 
-// Marks these crashes on the picture, and reads them back. They have to add up, and be all that has
-// changed.
-fn check_marks(take frame: Frame, contacts: [Contact]) -> List<Seen> {
+// Draws the spills of these crashes on the picture, and reads them back. They have to add up, and
+// be all that has changed.
+fn check_spills(take frame: Frame, contacts: [Contact]) -> List<Seen> {
   bare = cells_of(frame)
   draw_crashes(edit frame, contacts)
   var cells = cells_of(frame)
-  seen = marks_in(cells)
-  expect seen.sum(mark => mark.crates) == contacts.sum(contact => contact.crates())
-  for mark in seen {
-    for column in mark.column..mark.end() { cells[mark.row][column] = ' ' }
+  seen = spills_in(cells)
+  expect seen.sum(spill => spill.crates) == contacts.sum(contact => contact.crates())
+  for spill in seen {
+    for column in spill.column..spill.end() { cells[spill.row][column] = ' ' }
   }
 
   expect cells == bare
@@ -213,7 +213,7 @@ fn crash_at(track: Track, column: Int, crates: Int) -> Contact {
   }
 }
 
-test "the marks of any two crashes by a switch add up, whichever tracks they were on the way to" {
+test "the spills of any two crashes by a switch add up, whichever tracks they were on the way to" {
   side = each(Side.all)
   frame = empty_yard(Switches { first: side, upper: side, lower: side })
   (first, second, switch) =
@@ -221,7 +221,7 @@ test "the marks of any two crashes by a switch add up, whichever tracks they wer
   crates = each(5, 12)
   for one in switch - 2..switch + 8 {
     for other in switch - 2..switch + 8 {
-      _ = check_marks(frame, [crash_at(first, one, crates), crash_at(second, other, 4)])
+      _ = check_spills(frame, [crash_at(first, one, crates), crash_at(second, other, 4)])
     }
   }
 }
@@ -232,14 +232,14 @@ type Crates = Int where 1 <= it <= 12
 data Crash { track: Track, offset: Offset, crates: Crates }
 
 // The same crashes are tried by each switch, and at one other place.
-test "the marks add up to the crates broken, in any heap of crashes" (
+test "the spills add up to the crates broken, in any heap of crashes" (
   switches: Switches,
   crashes: List<Crash>,
   elsewhere: Column,
 ) {
   for start in [20, 35, elsewhere] {
     contacts = crashes.map(each => crash_at(each.track, min(start + each.offset, 72), each.crates))
-    _ = check_marks(empty_yard(switches), contacts)
+    _ = check_spills(empty_yard(switches), contacts)
   }
 }
 
@@ -468,7 +468,7 @@ fn check_trim(yard: Yard, engine: Engine) -> Int? {
   found
 }
 
-test "the trim engine and its marks hide nothing, on careless night shifts" {
+test "the trim engine and its arrows hide nothing, on careless night shifts" {
   var engine_rows = Set<Int>()
   for seed in 0..12 {
     habits = Habits { throws: seed / 3, squeezes: 5, calls: :in_ten_thousand(10) }
@@ -483,9 +483,9 @@ test "the trim engine and its marks hide nothing, on careless night shifts" {
   expect engine_rows.has_all(Set.of([0, 2, 6, 10, 14]))
 }
 
-// Reads back a whole picture. It has just those marks of an empty yard that nothing is in the way
-// of, and the tags and crosses that it would have with no marks. Returns how many are left out.
-fn check_marks_among_cars(yard: Yard, engine: Engine) -> Int {
+// Reads back a whole picture. It has just those spills of an empty yard that nothing is in the way
+// of, and the tags and crosses that it would have with no spills. Returns how many are left out.
+fn check_spills_among_cars(yard: Yard, engine: Engine) -> Int {
   cells = cells_of(draw(yard, engine))
   var frame = Frame.new((columns, rows))
   _ = draw_cuts(edit frame, yard.cuts, forecast.arrivals(yard))
@@ -511,38 +511,44 @@ fn check_marks_among_cars(yard: Yard, engine: Engine) -> Int {
   }
 
   var shown = List<Seen>(), left_out = 0
-  for mark in check_marks(empty_yard(yard.switches), yard.contacts) {
-    own = List.filled_by(mark.end() - mark.column, each => mark.column + each)
-    is_clear = tags[mark.row][mark.column - 1..mark.end() + 1].all(char => char == ' ')
-    if is_clear and not own.any(at => covered.has((at, mark.row))) {
-      shown.push(mark)
+  for spill in check_spills(empty_yard(yard.switches), yard.contacts) {
+    own = List.filled_by(spill.end() - spill.column, each => spill.column + each)
+    is_clear = tags[spill.row][spill.column - 1..spill.end() + 1].all(char => char == ' ')
+    if is_clear and not own.any(at => covered.has((at, spill.row))) {
+      shown.push(spill)
     } else {
-      expect own.all(at => covered.has((at, mark.row)) or cells[mark.row][at] == tags[mark.row][at])
+      expect own.all(
+        at => covered.has((at, spill.row)) or cells[spill.row][at] == tags[spill.row][at]
+      )
       left_out += 1
     }
   }
 
-  expect marks_in(cells) == shown
+  expect spills_in(cells) == shown
   left_out
 }
 
-// Returns how many times a mark was left out of a picture.
+// Returns how many times a spill was left out of a picture.
 fn check_careless_night(seed: u64, throws: Rate, squeezes: Rate, period: Size) -> Int {
   habits = Habits { throws, squeezes, calls: :throughout_a_last_call }
   var game = Game.new(:night, seed), careless = CarelessPlayer.new(seed, habits), left_out = 0
   while not game.is_over() {
     careless.play_tick(edit game, may_brake: game.yard.humped < game.yard.cars.size)
-    if careless.one_in(period) { left_out += check_marks_among_cars(game.yard, game.engine) }
+    if careless.one_in(period) { left_out += check_spills_among_cars(game.yard, game.engine) }
   }
 
   left_out
 }
 
-test "each mark is whole or left out on careless night shifts, and no tag gives way to one" {
+test "each spill is whole or left out on careless night shifts, and no tag gives way to one" {
   (seed, throws, squeezes) = each((7, 0, 0), (7, 2, 15), (8, 5, 30), (9, 1, 40))
   expect check_careless_night(u64(seed), throws, squeezes, period: 20) > 0
 }
 
-test "and so it is whatever is pressed" (seed: u64, throws: Rate, squeezes: Rate) {
+test "each spill is whole or left out, whatever is pressed on a night shift" (
+  seed: u64,
+  throws: Rate,
+  squeezes: Rate,
+) {
   _ = check_careless_night(seed, throws, squeezes, period: 200)
 }

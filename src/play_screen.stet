@@ -71,7 +71,7 @@ fn trim_status(game: Game) -> Text {
   doing = if game.engine is :called(_) { "called to" } else { "working on" }
   (_, pulled) = game.yard.plan_trim(track)
   "Trim engine {doing} {track.town}"
-    + if pulled.is_empty() { "" } else { ", to pull {look.pull_mark} cars" }
+    + if pulled.is_empty() { "" } else { ", to pull {look.pull_arrow} cars" }
 }
 
 fn faults(title: Str, count: Int) -> Run {

@@ -45,10 +45,10 @@ fn heading(list: Report) -> Text {
 
 // The engine comes first, and then its cars in the order that they arrived.
 fn train_line(train: Train) -> List<Run> {
-  (mark, style) = if train.is_complete() { ("✓", look.good) } else { ("✗", look.bad) }
+  (symbol, style) = if train.is_complete() { ("✓", look.good) } else { ("✗", look.bad) }
   tally = if train.is_mixed() { "mix" } else { "{train.delivered()}/{train.booked}" }
   var runs: List<Run> = [
-    Run { text: " {mark} {tally} ", style },
+    Run { text: " {symbol} {tally} ", style },
     Run { text: " {train.track.town} ", style: look.paint(train.track) },
   ]
   for car in train.coupled { runs.push(look.car(car)) }

@@ -1,6 +1,6 @@
 import ./desk { Desk }
 
-test "a crash on the way to Cedar is added to the mark of one on the way to Alder" {
+test "a crash on the way to Cedar is added to the spill of one on the way to Alder" {
   var desk = Desk.playing(:night, 7)
   desk.skip_to_the_end()
   _ = desk.screen()
@@ -33,7 +33,7 @@ test "a spill moves out of the way of a switch that's thrown, and back again" {
   }
 }
 
-test "a mark for broken crates is left out while a tag, a car or a cross is in its way" {
+test "a spill is left out while a tag, a car or a cross is in its way" {
   var desk = Desk.playing(:day, 1)
   desk.press("4")
   desk.wait(23s)

@@ -3,28 +3,28 @@ type Tag = blank | narrow | wide | stuck
 type Gap = Int where 0 <= it <= 3
 data Tagged { gap: Gap, tag: Tag, is_misrouted: Bool }
 
-fn marks_for(queue: [Tagged]) -> List<Mark> {
-  var marks = List<Mark>(), car = 0
+fn signs_for(queue: [Tagged]) -> List<Sign> {
+  var signs = List<Sign>(), car = 0
   for each in queue {
     car += 4 + each.gap
     text = ["", "5.3!", "short", "stuck"][Int(each.tag)]
     kind: Kind = if each.tag is :stuck { :stuck } else { :forecast }
     if text != "" {
-      marks.push(Mark { kind, run: Run { text }, car, usual: car })
+      signs.push(Sign { kind, run: Run { text }, car, usual: car })
     }
 
     if each.is_misrouted {
-      marks.push(Mark { kind: :cross, run: Run { text: "✗" }, car, usual: car + text.size + 1 })
+      signs.push(Sign { kind: :cross, run: Run { text: "✗" }, car, usual: car + text.size + 1 })
     }
   }
 
-  marks
+  signs
 }
 
-// The marks of cars that have no gaps between them. The first car begins at column 4.
+// The signs of cars that have no gaps between them. The first car begins at column 4.
 fn bunched(tags: [Tag]) -> List<(Int, Int)> {
-  marks = marks_for(tags.map(tag => Tagged { gap: 0, tag, is_misrouted: false }))
-  arrange(marks, []).map(each => (each.mark.car, each.column))
+  signs = signs_for(tags.map(tag => Tagged { gap: 0, tag, is_misrouted: false }))
+  arrange(signs, []).map(each => (each.sign.car, each.column))
 }
 
 test "four wide tags in a bunch spread out, each still above its own car" {
@@ -39,85 +39,85 @@ test "of five, a stuck one is left out, or else the one that's farthest from the
 // The rest of this file is a slow model, which tries every column.
 
 fn cells(placed: Placed) -> List<Int> {
-  List.filled_by(placed.mark.run.text.char_count(), at => placed.column + at)
+  List.filled_by(placed.sign.run.text.char_count(), at => placed.column + at)
 }
 
-fn at_usual(mark: Mark) -> Placed { Placed { mark, column: mark.usual } }
+fn at_usual(sign: Sign) -> Placed { Placed { sign, column: sign.usual } }
 
 fn has_room(own: Placed, others: [Placed], cars: [Int]) -> Bool {
   cells(own).all(
     column => not cars.any(car => car <= column < car + 4)
       and others.all(
-        other => other.mark == own.mark or cells(other).all(taken => (taken - column).abs() > 1)
+        other => other.sign == own.sign or cells(other).all(taken => (taken - column).abs() > 1)
       )
   )
 }
 
-// Marks stand in the order of their cars, with a cross after its own car's tag.
+// Signs stand in the order of their cars, with a cross after its own car's tag.
 fn is_in_order(own: Placed, others: [Placed]) -> Bool {
   others.all(
     other => (own.column < other.column)
-      == ((own.mark.car, own.mark.usual) < (other.mark.car, other.mark.usual))
+      == ((own.sign.car, own.sign.usual) < (other.sign.car, other.sign.usual))
   )
 }
 
-// Whether there's any way to add all of these marks to the ones that are placed.
-fn can_add(marks: [Mark], placed: [Placed], cars: [Int]) -> Bool {
-  mark = marks.first() else return true
-  for column in mark.car - 8..mark.car + 8 {
-    own = Placed { mark, column }
-    is_allowed = column == mark.usual or cells(own).any(each => mark.car <= each < mark.car + 4)
+// Whether there's any way to add all of these signs to the ones that are placed.
+fn can_add(signs: [Sign], placed: [Placed], cars: [Int]) -> Bool {
+  sign = signs.first() else return true
+  for column in sign.car - 8..sign.car + 8 {
+    own = Placed { sign, column }
+    is_allowed = column == sign.usual or cells(own).any(each => sign.car <= each < sign.car + 4)
     if not (is_allowed and has_room(own, placed, cars) and is_in_order(own, placed)) { continue }
-    if can_add(marks[1..], placed + [own], cars) { return true }
+    if can_add(signs[1..], placed + [own], cars) { return true }
   }
 
   false
 }
 
-fn outranks(tag: Mark, other: Mark) -> Bool {
+fn outranks(tag: Sign, other: Sign) -> Bool {
   if tag.kind == other.kind { tag.car < other.car } else { tag.kind is :forecast }
 }
 
-fn check_arrangement(marks: [Mark], cars: [Int]) {
-  placed = arrange(marks, cars)
-  shown = placed.map(each => each.mark)
-  tags = marks.filter(mark => mark.kind != :cross)
+fn check_arrangement(signs: [Sign], cars: [Int]) {
+  placed = arrange(signs, cars)
+  shown = placed.map(each => each.sign)
+  tags = signs.filter(sign => sign.kind != :cross)
   shown_tags = tags.filter(tag => shown.has(tag))
 
   // A tag is only left out if it couldn't be shown along with those that matter more.
   for tag in tags.filter(each => not shown.has(each)) {
     expect not can_add(shown_tags.filter(other => outranks(other, tag)) + [tag], [], cars)
-    expect not shown.any(mark => mark.car == tag.car)
+    expect not shown.any(sign => sign.car == tag.car)
   }
 
   // Nothing moves if its usual place is free.
-  for each in placed.filter(each => each.column != each.mark.usual) {
-    expect not has_room(at_usual(each.mark), placed, cars)
+  for each in placed.filter(each => each.column != each.sign.usual) {
+    expect not has_room(at_usual(each.sign), placed, cars)
   }
 
   // What had room to begin with stays there, unless that would cost a tag.
-  usual = marks.map(mark => at_usual(mark))
+  usual = signs.map(sign => at_usual(sign))
   roomy = usual.filter(each => has_room(each, usual, cars))
-  crowded = marks.filter(mark => not roomy.has(at_usual(mark)))
-  if can_add(crowded.filter(mark => mark.kind != :cross), roomy, cars) {
+  crowded = signs.filter(sign => not roomy.has(at_usual(sign)))
+  if can_add(crowded.filter(sign => sign.kind != :cross), roomy, cars) {
     expect roomy.all(each => placed.has(each))
   }
 
   // If there's room for everything, nothing is left out.
-  if can_add(crowded, roomy, cars) { expect shown == marks }
+  if can_add(crowded, roomy, cars) { expect shown == signs }
 }
 
 type Queue = List<Tagged> where it.size <= 6
 
-// On a slope, the car before the queue or the one after it is in the marks' own row.
-test "marks only move or go missing when they have to" (queue: Queue, before: Gap?, after: Gap?) {
+// On a slope, the car before the queue or the one after it is in the signs' own row.
+test "signs only move or go missing when they have to" (queue: Queue, before: Gap?, after: Gap?) {
   start = 4 + (queue.first()?.gap else 0)
   end = 4 + queue.sum(each => 4 + each.gap)
   cars = [before.map(gap => start - gap - 4), after.map(gap => end + gap)].filter_map(car => car)
-  check_arrangement(marks_for(queue), cars)
+  check_arrangement(signs_for(queue), cars)
 }
 
-test "and so they do above any three cars on the level" {
+test "above any three cars on the level, signs only move or go missing when they have to" {
   var cars = List<Tagged>()
   for gap in 0..=3 {
     for tag in [Tag.blank, :narrow, :wide] {
@@ -127,7 +127,7 @@ test "and so they do above any three cars on the level" {
 
   for first in cars.filter(car => car.gap == 0) {
     for second in cars {
-      for third in cars { check_arrangement(marks_for([first, second, third]), []) }
+      for third in cars { check_arrangement(signs_for([first, second, third]), []) }
     }
   }
 }
