@@ -5,6 +5,7 @@ import ./app { App }
 import ./cut { tick }
 import ./forecast
 import ./game { Game }
+import ./grid
 import ./look
 import ./player
 import ./shift { Shift }
@@ -79,11 +80,7 @@ fn Desk.frame(edit self) -> Frame {
 
 pub fn Desk.screen(edit self) -> Text { @frame().text() }
 
-// The screen's characters, by row and then by column.
-pub fn Desk.cells(edit self) -> List<List<Char>> {
-  frame = @frame()
-  frame.text().lines().map(row => row.pad_end(frame.columns).char_list())
-}
+pub fn Desk.cells(edit self) -> List<List<Char>> { grid.cells_of(@frame()) }
 
 // The four rows that the radio has during a shift, oldest first.
 pub fn Desk.radio(edit self) -> List<Text> { @screen().lines()[18..22].map(row => "{row.trim()}") }

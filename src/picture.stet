@@ -3,42 +3,24 @@ import extra/tui { Frame, Run, Style }
 import ./contact { Contact }
 import ./cut { Car, Cut }
 import ./forecast { Arrival }
-import ./layout { Junction, Line, Side, Track, car_length, cell, leads_to, track_end }
+import ./grid { Span, car_cell, cells_of, lead_row, row_at, rows }
+import ./layout { Junction, Line, Track, car_length, cell, track_end }
 import ./look
+import ./scenery
 import ./sign_layout { Placed, Sign }
 import ./report
 import ./trim { Engine }
 import ./yard { Yard }
 
-pub const columns = 80
-pub const rows = 16
-
-const lead_row = 8
-const hump_top = 9  // The last column before the rails fall away.
-const hump_height = 2
 const cars_previewed = 4
 const trim_engine_width = 6
 
-const rising_rail = "\u{2571}"
-const falling_rail = "\u{2572}"
-
 pub const cross = Run { text: "✗", style: look.bad }
-
-const live_rail = Style { bold: true }
-const idle_rail = Style { color: :numbered(240) }
-const grass = Style { color: :green, dim: true }
 
 // `covered` has the cells that something will be put on top of. A sign or a spill that reaches in
 // there is left out, so that no part of one can stick out.
 pub fn draw(yard: Yard, engine: Engine = :idle, covered: [Span] = []) -> Frame {
-  var frame = Frame.new((columns, rows))
-  draw_rails(edit frame, yard)
-  for junction in Junction.all {
-    draw_brake(edit frame, yard, junction)
-    draw_switch(edit frame, yard, junction)
-  }
-
-  for track in Track.all { draw_engine(edit frame, report.train_on(yard, track)) }
+  var frame = scenery.draw(yard)
   backdrop = cells_of(frame)
   draw_waiting(edit frame, yard)
   signs = draw_cuts(edit frame, yard.cuts, forecast.arrivals(yard), covered)
@@ -48,114 +30,6 @@ pub fn draw(yard: Yard, engine: Engine = :idle, covered: [Span] = []) -> Frame {
   kept_clear = signs.map(each => each.widened()) + covered
   draw_spills(edit frame, yard.contacts, backdrop, kept_clear)
   frame
-}
-
-fn cells_of(frame: Frame) -> List<List<Char>> {
-  frame.text().split('\n').map(row => row.pad_end(columns).char_list())
-}
-
-// Some cells in one row of the picture.
-pub data Span { column: Int, row: Int, width: Int }
-
-fn Span.overlaps(self, other: Span) -> Bool {
-  @row == other.row and @column < other.column + other.width and other.column < @column + @width
-}
-
-fn Span.is_clear_of(self, others: [Span]) -> Bool { not others.any(other => @overlaps(other)) }
-
-// With the cell at either end, where anything else would run into it.
-fn Span.widened(self) -> Span { Span { ..self, column: @column - 1, width: @width + 2 } }
-
-fn Span.is_blank_in(self, cells: [List<Char>]) -> Bool {
-  cells[@row][@column..@column + @width].all(char => char == ' ')
-}
-
-// How many rows each branch moves away from its switch.
-fn spread(junction: Junction) -> Int {
-  if junction is :first { 4 } else { 2 }
-}
-
-fn direction(side: Side) -> Int {
-  if side is :up { -1 } else { 1 }
-}
-
-// The row that the rails to `line` are on, at this column.
-fn row_at(line: Line, column: Int) -> Int {
-  var row = lead_row - hump_height + (column - hump_top).clamp(0, hump_height)
-  for junction in Junction.all {
-    for side in Side.all {
-      if not leads_to(junction.exit(side), line) { continue }
-      row += direction(side) * (column - junction.switch_at / cell).clamp(0, spread(junction))
-    }
-  }
-
-  row
-}
-
-// The route that a car from the hump would take stands out from the rest.
-fn draw_rails(edit frame: Frame, yard: Yard) {
-  for depth in 1..=hump_height {
-    frame.put(0, lead_row - hump_height + depth, "░".repeat(hump_top + depth), grass)
-  }
-
-  for track in Track.all { draw_route(edit frame, track.line, idle_rail, "─") }
-  draw_route(edit frame, yard.switches.follow(:lead, track_end), live_rail, "━")
-}
-
-fn draw_route(edit frame: Frame, line: Line, style: Style, straight: Str) {
-  for column in 0..track_end / cell {
-    row = row_at(line, column)
-    rise = row_at(line, column - 1) - row_at(line, column + 1)
-    rail = if rise == 2 { rising_rail } else if rise == -2 { falling_rail } else { straight }
-    frame.put(column, row, rail, style)
-  }
-}
-
-fn draw_brake(edit frame: Frame, yard: Yard, junction: Junction) {
-  column = junction.brake_at / cell
-  row = row_at(junction.approach, column)
-  is_gripping = yard.brakes.is_gripping(junction)
-  (jaw, style) = if is_gripping { ("█", look.bad) } else { ("▒", look.plain) }
-  frame.put(column, row, jaw.repeat(layout.brake_length / cell), style)
-
-  // A car hides the jaws, so the label lights up too.
-  label = "{look.brake_key(junction)} {if is_gripping { "BRAKE" } else { "brake" }}"
-  frame.put(column, row + 1, label, Style { ..style, reverse: is_gripping })
-}
-
-fn draw_switch(edit frame: Frame, yard: Yard, junction: Junction) {
-  column = junction.switch_at / cell
-  row = row_at(junction.approach, column)
-  side = yard.switches.side(junction)
-  is_locked = yard.is_locked(junction)
-  style = if is_locked { look.bad } else { look.warning }
-  (blade, arrow) = if side is :up { (rising_rail, "▲") } else { (falling_rail, "▼") }
-
-  frame.put(column, row, "●", style)
-  frame.put(column + 1, row + direction(side), blade, style)
-  frame.put(column + 1, row - direction(side), " ", look.plain)
-  label = "{arrow} {look.switch_key(junction)} {if is_locked { "locked" } else { "switch" }}"
-  frame.put(column + 4, row, label, style)
-}
-
-fn draw_engine(edit frame: Frame, train: report.Train) {
-  column = track_end / cell
-  row = row_at(train.track.line, column)
-  frame.put(column, row - 1, "▄▄   ▗▖", look.ink(train.track))
-  frame.put(
-    column,
-    row,
-    "{look.route_key(train.track)} {train.track.town}",
-    look.paint(train.track),
-  )
-  frame.append("▙", look.ink(train.track))
-  if train.is_complete() {
-    frame.put(column, row + 1, "✓ ready", look.good)
-  } else if train.is_mixed() {
-    frame.put(column, row + 1, "✗ mixed", look.bad)
-  } else {
-    frame.put(column + 1, row + 1, "{train.delivered()} of {train.booked}", look.faint)
-  }
 }
 
 // No car, tag or crate is ever drawn at the far end of this row, which is above the track's engine.
@@ -267,12 +141,6 @@ fn draw_waiting(edit frame: Frame, yard: Yard) {
     details = Run { text: " {car.weight.tons} t, {car.train.town}" }
     frame.put_row(1, list_row + 1 + place, [look.car(car), details])
   }
-}
-
-// The first column of the car whose nose is here, and the row that its middle is on.
-fn car_cell(line: Line, nose: Int) -> (Int, Int) {
-  column = (nose - car_length).floor_div(cell)
-  (column, row_at(line, column + car_length / cell / 2))
 }
 
 fn draw_car(edit frame: Frame, car: Car, line: Line, nose: Int) {

@@ -1,7 +1,8 @@
 import ./careless { CarelessPlayer, Habits, Rate }
 import ./cut { Weight }
 import ./game { Game }
-import ./layout { Switches }
+import ./grid { columns }
+import ./layout { Side, Switches, leads_to }
 import ./yard { Waybill }
 
 fn one_car(train: Track, weight: Weight) -> Yard { Yard.new([Waybill { train, weight }], 100) }
@@ -298,7 +299,7 @@ test "on a slope, a tag moves out from behind the car ahead" {
 }
 
 // Stands for the rails and labels that a tag may be drawn over.
-const scenery = '~'
+const filler = '~'
 
 // A tag or a cross as it would be drawn if its car were alone. `car` is that car's first column.
 data Wanted { text: Text, row: Int, column: Int, car: Int }
@@ -323,8 +324,8 @@ fn wanted_for(cuts: [Cut], arrivals: [Arrival?]) -> List<Wanted> {
 fn words_in(chars: [Char]) -> List<(Int, Text)> {
   var words = List<(Int, Text)>()
   for at, char in chars {
-    if char == ' ' or char == scenery { continue }
-    if at == 0 or chars[at - 1] == ' ' or chars[at - 1] == scenery { words.push((at, "")) }
+    if char == ' ' or char == filler { continue }
+    if at == 0 or chars[at - 1] == ' ' or chars[at - 1] == filler { words.push((at, "")) }
     words[words.size - 1].1.push_char(char)
   }
 
@@ -340,7 +341,7 @@ fn expect_car(cells: [List<Char>], car: Car, line: Line, nose: Int) {
 // cross that's where it would be anyway, or above its own car. Returns how many of those there are.
 fn check_cuts(cuts: [Cut], arrivals: [Arrival?]) -> Size {
   var frame = Frame.new((columns, rows)), shown = 0
-  for row in 0..rows { frame.put(0, row, "{scenery}".repeat(columns), look.plain) }
+  for row in 0..rows { frame.put(0, row, "{filler}".repeat(columns), look.plain) }
   _ = draw_cuts(edit frame, cuts, arrivals)
 
   var cells = cells_of(frame)
@@ -348,7 +349,7 @@ fn check_cuts(cuts: [Cut], arrivals: [Arrival?]) -> Size {
     for place, car in cut.cars {
       expect_car(cells, car, cut.line, cut.nose_of(place))
       (column, row) = car_cell(cut.line, cut.nose_of(place))
-      for at in column..column + 4 { cells[row][at] = scenery }
+      for at in column..column + 4 { cells[row][at] = filler }
     }
   }
 

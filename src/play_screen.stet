@@ -4,6 +4,7 @@ import extra/tui { Run }
 import ./contact { Contact }
 import ./cut { Car, tick }
 import ./game { Game, News }
+import ./grid
 import ./keys
 import ./layout { Junction, Track }
 import ./look
@@ -12,9 +13,9 @@ import ./report { Report }
 import ./trim { Refusal }
 
 // `covered` has the cells of the picture that are under a dialog.
-pub fn show(game: Game, covered: [picture.Span]) {
+pub fn show(game: Game, covered: [grid.Span]) {
   score_line(game)
-  ui.canvas(height: :fixed(picture.rows), (edit frame) => {
+  ui.canvas(height: :fixed(grid.rows), (edit frame) => {
     frame.put_frame(0, 0, picture.draw(game.yard, game.engine, covered))
     frame.put_row(1, 0, trim_line(game))
   })

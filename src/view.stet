@@ -1,8 +1,8 @@
 // Which screen is shown, and the keys that lead from one to another.
 import extra/term_ui as ui
 import ./app { App }
+import ./grid
 import ./keys
-import ./picture
 import ./play_screen
 import ./report_screen
 import ./shift { Shift }
@@ -16,7 +16,7 @@ const pause_height = 3
 // `if keys.is_pressed(…)` or `if ui.every(…)`.
 pub fn show(edit app: App) {
   ui.with_size((columns, rows) => {
-    if columns < picture.columns or rows < screen_rows { return too_small() }
+    if columns < grid.columns or rows < screen_rows { return too_small() }
     centered(() => {
       current_screen(edit app, rows)
       ui.key_help()
@@ -28,7 +28,7 @@ fn centered(children: fn()) {
   ui.spacer()
   ui.row(height: :fixed(screen_rows), () => {
     ui.spacer()
-    ui.column(width: :fixed(picture.columns), children)
+    ui.column(width: :fixed(grid.columns), children)
     ui.spacer()
   })
 
@@ -37,9 +37,7 @@ fn centered(children: fn()) {
 
 // The clock doesn't run while the yard can't be seen.
 fn too_small() {
-  ui.text(
-    "The yard needs a terminal of {picture.columns} by {screen_rows}. Enlarge it, or press q."
-  )
+  ui.text("The yard needs a terminal of {grid.columns} by {screen_rows}. Enlarge it, or press q.")
   if keys.is_pressed(:char('q')) { ui.quit() }
 }
 
@@ -82,10 +80,10 @@ fn pause_dialog(edit app: App) {
 
 // The dialog and the screen are each in the middle of the terminal, and the picture begins on the
 // screen's second row.
-fn under_pause_dialog(terminal_rows: Int) -> List<picture.Span> {
+fn under_pause_dialog(terminal_rows: Int) -> List<grid.Span> {
   top = (terminal_rows - pause_height) / 2 - (terminal_rows - screen_rows) / 2 - 1
-  column = (picture.columns - pause_width) / 2
-  List.filled_by(pause_height, at => picture.Span { column, row: top + at, width: pause_width })
+  column = (grid.columns - pause_width) / 2
+  List.filled_by(pause_height, at => grid.Span { column, row: top + at, width: pause_width })
 }
 
 fn ways_out(edit app: App) {
