@@ -1,19 +1,17 @@
 // Draws the yard from above, with the hump in profile.
-import extra/tui { Frame, Run, Style }
+import extra/tui { Frame, Run }
 import ./contact { Contact }
-import ./cut { Car, Cut }
+import ./cut { Cut }
 import ./forecast { Arrival }
-import ./grid { Span, car_cell, cells_of, lead_row, row_at, rows }
-import ./layout { Junction, Line, Track, car_length, cell, track_end }
+import ./grid { Span, car_cell, cells_of, row_at, rows }
+import ./layout { Line, cell }
 import ./look
+import ./rolling_stock
 import ./scenery
 import ./sign_layout { Placed, Sign }
 import ./report
 import ./trim { Engine }
 import ./yard { Yard }
-
-const cars_previewed = 4
-const trim_engine_width = 6
 
 pub const cross = Run { text: "✗", style: look.bad }
 
@@ -22,54 +20,12 @@ pub const cross = Run { text: "✗", style: look.bad }
 pub fn draw(yard: Yard, engine: Engine = :idle, covered: [Span] = []) -> Frame {
   var frame = scenery.draw(yard)
   backdrop = cells_of(frame)
-  draw_waiting(edit frame, yard)
+  rolling_stock.draw_waiting(edit frame, yard)
   signs = draw_cuts(edit frame, yard.cuts, forecast.arrivals(yard), covered)
-  for track in Track.all { draw_trim_key(edit frame, yard, track, engine) }
-  if engine.track() is some(track) { draw_cars_to_pull(edit frame, yard, track) }
-  if engine is :working(track, _) { draw_trim_engine(edit frame, yard, track) }
+  rolling_stock.draw_trim(edit frame, yard, engine)
   kept_clear = signs.map(each => each.widened()) + covered
   draw_spills(edit frame, yard.contacts, backdrop, kept_clear)
   frame
-}
-
-// No car, tag or crate is ever drawn at the far end of this row, which is above the track's engine.
-fn trim_key_row(track: Track) -> Int { row_at(track.line, track_end / cell) - 2 }
-
-// It lights up at the track that the trim engine is called to.
-fn draw_trim_key(edit frame: Frame, yard: Yard, track: Track, engine: Engine) {
-  if trim.trims_left(yard) <= 0 or not trim.needs_trim(yard, track) { return }
-  is_called = engine.track() == track
-  label = "{look.trim_key(track)} {if is_called { "TRIM" } else { "trim" }}"
-  frame.put(track_end / cell, trim_key_row(track), label, Style {
-    ..look.warning,
-    reverse: is_called,
-  })
-}
-
-fn draw_cars_to_pull(edit frame: Frame, yard: Yard, track: Track) {
-  (_, pulled) = yard.plan_trim(track)
-  for cut in yard.cuts {
-    for place, car in cut.cars {
-      (column, row) = car_cell(cut.line, cut.nose_of(place))
-      if pulled.has(car) { frame.put_row(column, row, [look.car_to_pull(car)]) }
-    }
-  }
-}
-
-// It stands behind the last car. If that would put it on the switch or beyond, where it could hide
-// another track's cars, it stands beside the track's key.
-fn draw_trim_engine(edit frame: Frame, yard: Yard, track: Track) {
-  last = yard.cuts.last_where(cut => cut.line == track.line) else panic("it only works on cars")
-  behind = last.tail() / cell - trim_engine_width
-  (column, row) = if behind * cell >= Junction.upper.switch_at + layout.switch_length {
-    (behind, row_at(track.line, behind))
-  } else {
-    (track_end / cell - trim_engine_width - 1, trim_key_row(track))
-  }
-
-  frame.put(column, row, "▟", look.warning)
-  frame.append("TRIM", Style { ..look.warning, reverse: true })
-  frame.append("▙", look.warning)
 }
 
 // Broken crates that are shown as one number, such as `*2`. One of a single digit begins at
@@ -133,21 +89,6 @@ fn space_for(spill: Spill, backdrop: [List<Char>]) -> Span {
   }
 }
 
-fn draw_waiting(edit frame: Frame, yard: Yard) {
-  list_row = lead_row + 3
-  if not yard.waiting().is_empty() { frame.put(1, list_row, "Next over the hump", look.faint) }
-  for place, car in yard.waiting().first_items(cars_previewed) {
-    draw_car(edit frame, car, :lead, yard.pushed_to - place * car_length)
-    details = Run { text: " {car.weight.tons} t, {car.train.town}" }
-    frame.put_row(1, list_row + 1 + place, [look.car(car), details])
-  }
-}
-
-fn draw_car(edit frame: Frame, car: Car, line: Line, nose: Int) {
-  (column, row) = car_cell(line, nose)
-  frame.put_row(column, row, [look.car(car)])
-}
-
 // The cars go on last, so that the space before a cross can't hide one. Returns where the signs
 // are.
 fn draw_cuts(
@@ -172,10 +113,7 @@ fn draw_cuts(
     spans.append(placed.map(each => span_of(each, row)))
   }
 
-  for cut in cuts {
-    for place, car in cut.cars { draw_car(edit frame, car, cut.line, cut.nose_of(place)) }
-  }
-
+  rolling_stock.draw_cuts(edit frame, cuts)
   spans
 }
 
