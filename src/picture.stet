@@ -1,15 +1,16 @@
 // Draws the yard from above, with the hump in profile.
 import extra/tui { Frame, Run }
-import ./contact { Contact }
+import ./contact
 import ./cut { Cut }
 import ./forecast { Arrival }
-import ./grid { Span, car_cell, cells_of, row_at, rows }
-import ./layout { Line, cell }
+import ./grid { Span, car_cell, rows }
+import ./layout
 import ./look
 import ./rolling_stock
 import ./scenery
-import ./sign_layout { Placed, Sign }
+import ./sign_layout { Sign }
 import ./report
+import ./spills
 import ./trim { Engine }
 import ./yard { Yard }
 
@@ -19,84 +20,26 @@ pub const cross = Run { text: "✗", style: look.bad }
 // there is left out, so that no part of one can stick out.
 pub fn draw(yard: Yard, engine: Engine = :idle, covered: [Span] = []) -> Frame {
   var frame = scenery.draw(yard)
-  backdrop = cells_of(frame)
+  signs = place_signs(yard.cuts, forecast.arrivals(yard))
+  placed = spills.place(yard.contacts, frame, signs.map(each => each.span))
   rolling_stock.draw_waiting(edit frame, yard)
-  signs = draw_cuts(edit frame, yard.cuts, forecast.arrivals(yard), covered)
+  draw_cuts(edit frame, yard.cuts, signs.filter(each => each.span.is_clear_of(covered)))
   rolling_stock.draw_trim(edit frame, yard, engine)
-  kept_clear = signs.map(each => each.widened()) + covered
-  draw_spills(edit frame, yard.contacts, backdrop, kept_clear)
+  spills.draw(edit frame, placed.filter(spill => spill.span.is_clear_of(covered)))
   frame
 }
 
-// Broken crates that are shown as one number, such as `*2`. One of a single digit begins at
-// `column`, and a longer one may reach out to either side of that.
-data Spill { line: Line, column: Int, crates: Int }
-
-fn Spill.text(self) -> Text { "*{@crates}" }
-
-fn Spill.reach(self) -> Int { @text().size - 2 }
-
-// By a switch, the spills of different lines can be given the same space.
-fn Spill.may_overlap(self, other: Spill, backdrop: [List<Char>]) -> Bool {
-  (@column - other.column).abs() < 2 + @reach() + other.reach()
-    and (@line == other.line or space_for(self, backdrop).overlaps(space_for(other, backdrop)))
+// On a slope, the space before a cross can fall on a car, so the cars go over their signs.
+pub fn draw_cuts(edit frame: Frame, cuts: [Cut], above: [PlacedSign]) {
+  draw_signs(edit frame, above)
+  rolling_stock.draw_cuts(edit frame, cuts)
 }
 
-// Cars often crash on the same spot after a trim, so spills that would cover each other are added
-// up.
-fn spills_from(contacts: [Contact], backdrop: [List<Char>]) -> List<Spill> {
-  var spills = List<Spill>()
-  for contact in contacts.filter(each => each.crates() > 0) {
-    var spill = Spill {
-      line: contact.line,
-      column: contact.position / cell - 2,
-      crates: contact.crates(),
-    }
+pub data PlacedSign { sign: Sign, span: Span }
 
-    while spills.find_where(other => other.may_overlap(spill, backdrop)) is some(at) {
-      earlier = spills.remove(at)
-      spill = Spill { ..earlier, crates: earlier.crates + spill.crates }
-    }
-
-    spills.push(spill)
-  }
-
-  spills
-}
-
-// These go on last, so that nothing can cover a part of one. A spill is left out while anything has
-// been drawn in its space, or any of that is to be kept clear.
-fn draw_spills(edit frame: Frame, contacts: [Contact], backdrop: [List<Char>], kept_clear: [Span]) {
-  cells = cells_of(frame)
-  for spill in spills_from(contacts, backdrop) {
-    space = space_for(spill, backdrop)
-    if space.is_blank_in(cells) and space.is_clear_of(kept_clear) {
-      frame.put(space.column, space.row, spill.text(), look.bad)
-    }
-  }
-}
-
-// Crates stay beside the track where they fell, in the first space below it that's free of the
-// backdrop's rails and labels.
-fn space_for(spill: Spill, backdrop: [List<Char>]) -> Span {
-  var row = row_at(spill.line, spill.column)
-  loop {
-    row += 1
-    for column in spill.column - spill.reach()..=spill.column {
-      space = Span { column, row, width: spill.text().size }
-      if space.is_blank_in(backdrop) { return space }
-    }
-  }
-}
-
-// The cars go on last, so that the space before a cross can't hide one. Returns where the signs
-// are.
-fn draw_cuts(
-  edit frame: Frame,
-  cuts: [Cut],
-  arrivals: [Arrival?],
-  covered: [Span] = [],
-) -> List<Span> {
+// Returns the signs that there's room for, row by row and from left to right. There's an arrival
+// for each cut.
+pub fn place_signs(cuts: [Cut], arrivals: [Arrival?]) -> List<PlacedSign> {
   var signs_by_row = List.filled(rows, List<Sign>()), cars_by_row = List.filled(rows, List<Int>())
   for at, cut in cuts {
     for place in 0..cut.cars.size {
@@ -106,19 +49,15 @@ fn draw_cuts(
     }
   }
 
-  var spans = List<Span>()
+  var placed = List<PlacedSign>()
   for row, in_row in signs_by_row {
-    placed = sign_layout.arrange(in_row.sorted_by(sign => sign.car), cars_by_row[row])
-    draw_signs(edit frame, row, placed.filter(each => span_of(each, row).is_clear_of(covered)))
-    spans.append(placed.map(each => span_of(each, row)))
+    for each in sign_layout.arrange(in_row.sorted_by(sign => sign.car), cars_by_row[row]) {
+      span = Span { column: each.column, row, width: each.end() - each.column }
+      placed.push(PlacedSign { sign: each.sign, span })
+    }
   }
 
-  rolling_stock.draw_cuts(edit frame, cuts)
-  spans
-}
-
-fn span_of(placed: Placed, row: Int) -> Span {
-  Span { column: placed.column, row, width: placed.end() - placed.column }
+  placed
 }
 
 // Above a cut goes how it's going to arrive, and above each misrouted car a cross.
@@ -138,14 +77,15 @@ fn signs_above(cut: Cut, place: Size, column: Int, arrival: Arrival?) -> List<Si
   above
 }
 
-fn draw_signs(edit frame: Frame, row: Int, placed: [Placed]) {
+fn draw_signs(edit frame: Frame, placed: [PlacedSign]) {
   for at, each in placed {
     // There may be a rail behind the space that sets a sign apart.
-    if each.sign.kind is :cross or (at > 0 and placed[at - 1].end() + 1 == each.column) {
-      frame.put(each.column - 1, row, " ", each.sign.run.style)
+    is_one_space_on = at > 0 and placed[at - 1].span.widened().overlaps(each.span.widened())
+    if each.sign.kind is :cross or is_one_space_on {
+      frame.put(each.span.column - 1, each.span.row, " ", each.sign.run.style)
     }
 
-    frame.put_row(each.column, row, [each.sign.run])
+    frame.put_row(each.span.column, each.span.row, [each.sign.run])
   }
 }
 
