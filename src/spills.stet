@@ -12,7 +12,7 @@ pub data PlacedSpill { text: Text, span: Span }
 
 // `scenery` has to be a picture with nothing else on it, so that a spill doesn't move as cars pass.
 // One that a sign would cover or touch is left out.
-pub fn place(contacts: [Contact], scenery: Frame, signs: [Span]) -> List<PlacedSpill> {
+pub fn arrange(contacts: [Contact], scenery: Frame, signs: [Span]) -> List<PlacedSpill> {
   backdrop = cells_of(scenery)
   spills_from(contacts, backdrop)
     .map(spill => PlacedSpill { text: spill.text(), span: space_for(spill, backdrop) })

@@ -7,6 +7,7 @@ import ./grid { car_cell, columns, rows }
 import ./layout { Junction, Side, Switches, Track }
 import ./picture
 import ./rolling_stock
+import ./signs
 import ./trim { Engine }
 import ./yard { Waybill, Yard }
 
@@ -59,7 +60,7 @@ fn crash_at(track: Track, column: Int, crates: Int) -> Contact {
 
 // For a picture that has no cars in the yard.
 fn draw_crashes(edit frame: Frame, contacts: [Contact]) {
-  draw(edit frame, place(contacts, frame, []))
+  draw(edit frame, arrange(contacts, frame, []))
 }
 
 // Draws the spills of these crashes on the picture, and reads them back. They have to add up, and
@@ -83,11 +84,11 @@ fn check_spills(take frame: Frame, contacts: [Contact]) -> List<Seen> {
 fn check_spills_among_cars(yard: Yard, engine: Engine) -> Int {
   cells = cells_of(picture.draw(yard, engine))
   var frame = Frame.new((columns, rows))
-  picture.draw_cuts(edit frame, yard.cuts, picture.place_signs(yard.cuts, forecast.arrivals(yard)))
+  picture.draw_cuts(edit frame, yard.cuts, signs.arrange(yard.cuts, forecast.arrivals(yard)))
   var tags = cells_of(frame), covered = Set<(Int, Int)>()
   for cut in yard.cuts {
-    for position in 0..cut.cars.size {
-      (column, row) = car_cell(cut.line, cut.nose_of(position))
+    for place in 0..cut.cars.size {
+      (column, row) = car_cell(cut.line, cut.nose_of(place))
       for at in column..column + 4 {
         covered.add((at, row))
         tags[row][at] = ' '

@@ -5,8 +5,8 @@ import ./contact { walking_pace }
 import ./cut { Car, Weight, mph, tick }
 import ./layout { Junction, Track }
 import ./look
-import ./picture
 import ./shift { Shift }
+import ./signs
 import ./trim
 
 pub fn show() {
@@ -45,12 +45,12 @@ pub fn show() {
 
     ui.column(() => {
       ui.label("The tag above a car says how it will arrive, if you brake it no more:")
-      legend(picture.tag(:hard(7200)), "too fast, and crates will break")
-      legend(picture.tag(:gentle(3100)), "just right, so leave it be")
-      legend(picture.tag(:short), "too slow to reach its train")
-      legend(picture.tag(:close), "too close to the car ahead for a switch to move between them")
-      legend(picture.tag(none), "stranded: the trim engine can shove it home")
-      legend(picture.cross, "misrouted: a trim pulls it, and all behind it, back to the hump")
+      legend(signs.tag(:hard(7200)), "too fast, and crates will break")
+      legend(signs.tag(:gentle(3100)), "just right, so leave it be")
+      legend(signs.tag(:short), "too slow to reach its train")
+      legend(signs.tag(:close), "too close to the car ahead for a switch to move between them")
+      legend(signs.tag(none), "stranded: the trim engine can shove it home")
+      legend(signs.cross, "misrouted: a trim pulls it, and all behind it, back to the hump")
       ui.label("Heavy cars ≡ need more braking than light ones -, and tracks fill up.")
     })
 
