@@ -5,6 +5,9 @@ import ./layout { Junction, Line, Side, car_length, cell, leads_to }
 pub const columns = 80
 pub const rows = 16
 
+// Every screen is as wide as the picture, and has this many rows.
+pub const screen_rows = 24
+
 pub const lead_row = 8
 pub const hump_top = 9  // The last column before the rails fall away.
 pub const hump_height = 2

@@ -1,25 +1,38 @@
-// Draws the yard from above, with the hump in profile.
+// The yard from above, with the hump in profile. This puts the layers of that picture together.
 import extra/tui { Frame }
 import ./cut { Cut }
 import ./forecast
-import ./grid { Span }
 import ./rolling_stock
 import ./scenery
 import ./signs { PlacedSign }
-import ./spills
+import ./spills { PlacedSpill }
 import ./trim { Engine }
 import ./yard { Yard }
 
-// `covered` has the cells that something will be put on top of. A sign or a spill that reaches in
-// there is left out, so that no part of one can stick out.
-pub fn draw(yard: Yard, engine: Engine = :idle, covered: [Span] = []) -> Frame {
-  var frame = scenery.draw(yard)
+// A picture that has been laid out. A sign or a spill can still be taken out before it's drawn,
+// which moves nothing else.
+pub type Picture {
+  yard: read Yard,
+  engine: Engine,
+  scenery: Frame,
+  pub signs: List<PlacedSign>,
+  pub spills: List<PlacedSpill>,
+}
+
+pub fn Picture.new(yard: Yard, engine: Engine) -> Picture {
+  bare = scenery.draw(yard)
   above = signs.arrange(yard.cuts, forecast.arrivals(yard))
-  placed = spills.arrange(yard.contacts, frame, above.map(each => each.span))
-  rolling_stock.draw_waiting(edit frame, yard)
-  draw_cuts(edit frame, yard.cuts, above.filter(each => each.span.is_clear_of(covered)))
-  rolling_stock.draw_trim(edit frame, yard, engine)
-  spills.draw(edit frame, placed.filter(spill => spill.span.is_clear_of(covered)))
+  fallen = spills.arrange(yard.contacts, bare, above.map(each => each.span))
+  Picture { yard, engine, scenery: bare, signs: above, spills: fallen }
+}
+
+// The spills go on last, since they give way to all the rest.
+pub fn Picture.draw(take self) -> Frame {
+  var frame = take @scenery
+  rolling_stock.draw_waiting(edit frame, @yard)
+  draw_cuts(edit frame, @yard.cuts, @signs)
+  rolling_stock.draw_trim(edit frame, @yard, @engine)
+  spills.draw(edit frame, @spills)
   frame
 }
 

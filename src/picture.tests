@@ -8,9 +8,15 @@ fn Yard.roll_to(edit self, column: Int) {
   while not @cuts.any(cut => cut.nose >= column * cell) { @advance() }
 }
 
+fn picture_of(yard: Yard) -> Frame { Picture.new(yard, :idle).draw() }
+
 fn text_at(yard: Yard, column: Int, row: Int, width: Int) -> Text {
   var text = ""
-  for char in draw(yard).text().lines()[row].pad_end(200).char_list()[column..column + width] {
+  for char in picture_of(yard)
+      .text()
+      .lines()[row]
+      .pad_end(200)
+      .char_list()[column..column + width] {
     text.push_char(char)
   }
 
@@ -18,7 +24,7 @@ fn text_at(yard: Yard, column: Int, row: Int, width: Int) -> Text {
 }
 
 test "the next cars are listed with their weights and trains" {
-  expect draw(one_car(:c, :heavy)).text().contains("[C≡] 70 t, Cedar")
+  expect picture_of(one_car(:c, :heavy)).text().contains("[C≡] 70 t, Cedar")
 }
 
 test "a car is drawn on the track that the switches sent it to, which is lit as the live one" {
@@ -54,19 +60,20 @@ test "a car's tag follows its braking, from too fast to stuck" {
       yard.squeeze(:upper)
     }
 
-    expect draw(yard).text().lines()[3].contains(expected) and draw(yard).text().contains("u BRAKE")
+    expect picture_of(yard).text().lines()[3].contains(expected)
+      and picture_of(yard).text().contains("u BRAKE")
   }
 
   while not yard.is_over() { yard.advance() }
-  expect draw(yard).text().contains("stuck")
+  expect picture_of(yard).text().contains("stuck")
 }
 
 test "a misrouted car has a cross" {
   var yard = one_car(:d, :light)
   yard.roll_to(21)
-  expect not draw(yard).text().contains("✗")
+  expect not picture_of(yard).text().contains("✗")
   yard.roll_to(23)
-  expect draw(yard).text().contains("✗")
+  expect picture_of(yard).text().contains("✗")
 }
 
 test "a train with a stray among its cars is shown as mixed" {
@@ -85,5 +92,5 @@ test "crates that break beside a brake don't hide its key" {
 
   while not yard.is_over() { yard.advance() }
   expect text_at(yard, 28, 5, 7) == "u brake"
-  expect draw(yard).text().contains("*{yard.contacts[0].crates()}")
+  expect picture_of(yard).text().contains("*{yard.contacts[0].crates()}")
 }

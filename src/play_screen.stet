@@ -1,6 +1,6 @@
 // The screen during a shift: the score, the yard and the radio.
 import extra/term_ui as ui
-import extra/tui { Run }
+import extra/tui { Frame, Run }
 import ./contact { Contact }
 import ./cut { Car, tick }
 import ./game { Game, News }
@@ -8,15 +8,16 @@ import ./grid
 import ./keys
 import ./layout { Junction, Track }
 import ./look
-import ./picture
 import ./report { Report }
 import ./trim { Refusal }
 
-// `covered` has the cells of the picture that are under a dialog.
-pub fn show(game: Game, covered: [grid.Span]) {
+// The picture comes after the score's one line.
+pub const picture_row = 1
+
+pub fn show(game: Game, picture: Frame) {
   score_line(game)
   ui.canvas(height: :fixed(grid.rows), (edit frame) => {
-    frame.put_frame(0, 0, picture.draw(game.yard, game.engine, covered))
+    frame.put_frame(0, 0, picture)
     frame.put_row(1, 0, trim_line(game))
   })
 

@@ -1,11 +1,11 @@
 import ./careless { CarelessPlayer, Habits }
 import ./game { Game }
 import ./grid { cells_of }
-import ./picture
+import ./picture { Picture }
 
 // Reads back the keys, the trim engine and the cars that it will pull. Returns the engine's row.
 fn check_trim(yard: Yard, engine: Engine) -> Int? {
-  (plain, frame) = (cells_of(picture.draw(yard)), picture.draw(yard, engine))
+  (plain, frame) = (cells_of(Picture.new(yard, :idle).draw()), Picture.new(yard, engine).draw())
   cells = cells_of(frame)
   for at, track in Track.all {
     has_fault = yard.cuts.any(

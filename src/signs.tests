@@ -4,7 +4,7 @@ import ./desk { Desk }
 import ./game { Game }
 import ./grid { cells_of, columns }
 import ./layout { Line, Track, car_length, cell, leads_to }
-import ./picture
+import ./picture { Picture }
 
 // Cars for these trains, of which the first begins at this column.
 fn cut_at(line: Line, column: Int, trains: [Track]) -> Cut {
@@ -208,7 +208,7 @@ test "tags are whole and apart on careless night shifts, and hide no car on the 
     yard = game.yard
     shown += check_cuts(yard.cuts, forecast.arrivals(yard))
     if yard.waiting().first() is some(next) and yard.pushed_to >= car_length {
-      expect_car(cells_of(picture.draw(yard)), next, :lead, yard.pushed_to)
+      expect_car(cells_of(Picture.new(yard, :idle).draw()), next, :lead, yard.pushed_to)
     }
   }
 

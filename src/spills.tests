@@ -5,7 +5,7 @@ import ./forecast
 import ./game { Game }
 import ./grid { car_cell, columns, rows }
 import ./layout { Junction, Side, Switches, Track }
-import ./picture
+import ./picture { Picture }
 import ./rolling_stock
 import ./signs
 import ./trim { Engine }
@@ -39,7 +39,7 @@ fn empty_yard(switches: Switches) -> Frame {
     if switches.side(junction) is :down { expect yard.throw(junction) }
   }
 
-  picture.draw(yard)
+  Picture.new(yard, :idle).draw()
 }
 
 // A crash at this column of the route to a track.
@@ -82,7 +82,7 @@ fn check_spills(take frame: Frame, contacts: [Contact]) -> List<Seen> {
 // Reads back a whole picture. It has just those spills of an empty yard that nothing is in the way
 // of, and the tags and crosses that it would have with no spills. Returns how many are left out.
 fn check_spills_among_cars(yard: Yard, engine: Engine) -> Int {
-  cells = cells_of(picture.draw(yard, engine))
+  cells = cells_of(Picture.new(yard, engine).draw())
   var frame = Frame.new((columns, rows))
   picture.draw_cuts(edit frame, yard.cuts, signs.arrange(yard.cuts, forecast.arrivals(yard)))
   var tags = cells_of(frame), covered = Set<(Int, Int)>()
@@ -153,10 +153,10 @@ test "a crash anywhere has its spill close by, which covers nothing" {
   // A spill may reach a column farther to the right for each extra digit. One of three digits
   // is too wide for the wedge of a switch, and there it goes below the other branch.
   (crashes, reach, max_rows) = each((1, 0, 3), (4, 1, 3), (40, 2, 5))
-  bare = cells_of(picture.draw(yard))
+  bare = cells_of(Picture.new(yard, :idle).draw())
   for column in 10..=72 {
     car = Car { number: 1, train: :a, weight: :light }
-    var frame = picture.draw(yard)
+    var frame = Picture.new(yard, :idle).draw()
     crash = Contact { car, closing_speed: 7000, line, position: column * cell }
     draw_crashes(edit frame, List.filled(crashes, crash))
 
@@ -186,7 +186,8 @@ test "spills that would cover each other are added up, and others stay apart" {
     position: column * cell,
   })
 
-  var frame = picture.draw(Yard.new([Waybill { train: :a, weight: :light }], 100))
+  yard = Yard.new([Waybill { train: :a, weight: :light }], 100)
+  var frame = Picture.new(yard, :idle).draw()
   draw_crashes(edit frame, crashes)
   expect frame.text().lines()[3].words().filter(word => word.starts_with("*"))
     == ["*15", "*10", "*5", "*10"]

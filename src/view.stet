@@ -1,16 +1,14 @@
 // Which screen is shown, and the keys that lead from one to another.
 import extra/term_ui as ui
 import ./app { App }
-import ./grid
+import ./grid { screen_rows }
 import ./keys
+import ./pause
+import ./picture { Picture }
 import ./play_screen
 import ./report_screen
 import ./shift { Shift }
 import ./title_screen
-
-const screen_rows = 24
-const pause_width = 60
-const pause_height = 3
 
 // This runs again after every key or timer, so change the state only inside a handler, such as
 // `if keys.is_pressed(…)` or `if ui.every(…)`.
@@ -48,9 +46,12 @@ fn current_screen(edit app: App, terminal_rows: Int) {
     return ways_out(edit app)
   }
 
-  play_screen.show(game, if app.is_paused { under_pause_dialog(terminal_rows) } else { [] })
-  if app.is_paused { return pause_dialog(edit app) }
+  if app.is_paused {
+    play_screen.show(game, pause.picture_behind_box(game, terminal_rows))
+    return pause.show_box(() => pause_keys(edit app))
+  }
 
+  play_screen.show(game, Picture.new(game.yard, game.engine).draw())
   play_screen.control(edit game)
 
   // Q is beside keys that work the yard, so it does nothing here. If it paused, a second slip would
@@ -67,23 +68,13 @@ fn title(edit app: App) {
   if keys.is_pressed(:char('q'), help: "quit") { ui.quit() }
 }
 
-fn pause_dialog(edit app: App) {
-  ui.dialog("pause", "Paused", width: :fixed(pause_width), () => {
-    if keys.is_pressed(:char(' '), help: "resume") or keys.is_pressed(:escape) {
-      app.is_paused = false
-    }
+fn pause_keys(edit app: App) {
+  if keys.is_pressed(:char(' '), help: "resume") or keys.is_pressed(:escape) {
+    app.is_paused = false
+  }
 
-    ways_out(edit app)
-    ui.key_help()
-  })
-}
-
-// The dialog and the screen are each in the middle of the terminal, and the picture begins on the
-// screen's second row.
-fn under_pause_dialog(terminal_rows: Int) -> List<grid.Span> {
-  top = (terminal_rows - pause_height) / 2 - (terminal_rows - screen_rows) / 2 - 1
-  column = (grid.columns - pause_width) / 2
-  List.filled_by(pause_height, at => grid.Span { column, row: top + at, width: pause_width })
+  ways_out(edit app)
+  ui.key_help()
 }
 
 fn ways_out(edit app: App) {
