@@ -1,24 +1,11 @@
 // One shift as the player meets it: the yard, the trim engine, and the radio's account of them.
-import ./contact { Contact }
-import ./cut { Car, has_car_on, mph }
+import ./cut { has_car_on, mph }
 import ./layout { Junction, Track, track_end, turn_toward }
-import ./report { Report, Stray, train_on }
+import ./radio { News, Radio, crashes_among }
+import ./report { Report, train_on }
 import ./shift { Shift }
-import ./trim { Engine, Refusal, has_fault_on }
+import ./trim { Engine, has_fault_on }
 import ./yard { Yard, differs_only_in_switches, has_ended, is_still, work_left }
-
-pub type News =
-  | coupled(Contact)
-  | misrouted(Stray)
-  | stranded(Car)
-  | completed(Track)
-  | switch_locked(Junction)
-  | call_refused(Refusal)
-  | called(Track)
-  | stayed_away(Track)
-  | trimmed(track: Track, shoved: Size, pulled: Size)
-
-pub const news_kept = 4
 
 pub type Game {
   pub readonly shift: Shift,
@@ -26,8 +13,7 @@ pub type Game {
   pub readonly engine: Engine = :idle,
   // The ticks that are left of the last call, or that the next one will have.
   pub readonly countdown: Size = trim.last_call_ticks,
-  // The latest news, oldest first.
-  pub readonly news: List<News> = [],
+  pub readonly radio: Radio = Radio.new(),
 }
   // The trim engine never works while a car is moving, and only waits while one is.
   claim if @engine is :working(_, ticks_left) { is_still(@yard.cuts) and 1 <= ticks_left <= 60 }
@@ -81,10 +67,10 @@ spec fn waiting_left(game: Game) -> Int {
 pub fn Game.new(shift: Shift, seed: u64) -> Game { Game { shift, yard: shift.deal(seed) } }
 
 pub fn Game.throw(edit self, junction: Junction) {
-  claim identical(self, Game { ..old self, yard: @yard, news: @news })
+  claim identical(self, Game { ..old self, yard: @yard, radio: @radio })
   claim work_left(@yard) == work_left(old @yard) and @yard.trims_used == old @yard.trims_used
 
-  if not @yard.throw(junction) { @announce(:switch_locked(junction)) }
+  if not @yard.throw(junction) { @radio.announce(:switch_locked(junction)) }
 }
 
 // Throws each switch that's set against the track. If a car is on one, the other still moves.
@@ -109,10 +95,10 @@ pub fn Game.set_route(edit self, track: Track) {
   // A route that's already set is never undone, and the radio says nothing of one that has been
   // set.
   claim if (old @yard).switches.follow(:lead, track_end) == track.line { identical(self, old self) }
-  claim if @yard.switches.follow(:lead, track_end) == track.line { @news == old @news }
+  claim if @yard.switches.follow(:lead, track_end) == track.line { @radio == old @radio }
 
   // No car, brake, trim or countdown changes, so the end of the shift isn't put off.
-  claim identical(self, Game { ..old self, yard: @yard, news: @news })
+  claim identical(self, Game { ..old self, yard: @yard, radio: @radio })
   claim differs_only_in_switches(@yard, old @yard) and work_left(@yard) == work_left(old @yard)
 
   var refusals = List<News>()
@@ -121,9 +107,7 @@ pub fn Game.set_route(edit self, track: Track) {
     if not @yard.throw(junction) { refusals.push(:switch_locked(junction)) }
   }
 
-  // If the key is held down, two refusals mustn't take turns to flood the radio.
-  if @news.last_items(refusals.size) == refusals { return }
-  for refusal in refusals { @announce(refusal) }
+  @radio.announce_together(refusals)
 }
 
 pub fn Game.squeeze(edit self, junction: Junction) { @yard.squeeze(junction) }
@@ -139,14 +123,17 @@ pub fn Game.call(edit self, track: Track) {
     @engine == (if is_still(@yard.cuts) { :working(track, 60) } else { :called(track) })
       and is_nearer_the_end(self, old self)
   } else {
-    identical(self, Game { ..old self, news: @news })
+    identical(self, Game { ..old self, radio: @radio })
   }
 
   if @is_over() { return }
-  if trim.refusal(@yard, @engine, track) is some(reason) { return @announce(:call_refused(reason)) }
+  if trim.refusal(@yard, @engine, track) is some(reason) {
+    return @radio.announce(:call_refused(reason))
+  }
+
   @engine = trim.answer_call(@yard, track)
   @countdown = trim.last_call_ticks
-  @announce(:called(track))
+  @radio.announce(:called(track))
 }
 
 // Whether the shift would be over, but for the countdown to a last call for a trim.
@@ -184,7 +171,7 @@ pub fn Game.advance(edit self) {
 
   // Every crash is on the radio at the end of its tick, unless four more follow it in that tick.
   claim every crash in crashes_among(@yard.contacts[(old @yard).contacts.size..]).last_items(4) {
-    @news.has(crash)
+    @radio.lines.has(crash)
   }
 
   if @is_last_call() { @countdown -= 1 }
@@ -198,60 +185,7 @@ pub fn Game.advance(edit self) {
   // A trim adds contacts, but no crash.
   spec shoves = @yard.contacts[known_contacts + contacts.size..]
   proof filter_none(shoves, contact => contact.closing_speed > 4 * mph)
-  @announce_tick(contacts, other_news(before, after, engine_news))
-}
-
-// What the radio has to say of the contacts that were above a walking pace.
-spec fn crashes_among(contacts: [Contact]) -> [News] {
-  contacts.filter(contact => contact.closing_speed > 4 * mph).map(crash => News.coupled(crash))
-}
-
-proof fn couplings_keep_crashes(contacts: [Contact]) {
-  claim contacts.map(contact => News.coupled(contact)).filter(line => line.is_crash())
-    == crashes_among(contacts)
-
-  if contacts.size > 0 { couplings_keep_crashes(contacts[..contacts.size - 1]) }
-}
-
-// All that the radio has to say of a tick, apart from its contacts.
-fn other_news(before: Report, after: Report, engine_news: News?) -> List<News> {
-  claim every line in result { line is not :coupled(_) or engine_news == line }
-
-  var lines = List<News>()
-  for stray in after.misrouted {
-    if not before.misrouted.any(known => known.car == stray.car) { lines.push(:misrouted(stray)) }
-  }
-
-  for car in after.stranded {
-    if not before.stranded.has(car) { lines.push(:stranded(car)) }
-  }
-
-  if engine_news is some(item) { lines.push(item) }
-  for at, train in after.trains {
-    if train.is_complete() and not before.trains[at].is_complete() {
-      lines.push(:completed(train.track))
-    }
-  }
-
-  lines
-}
-
-fn News.is_crash(self) -> Bool { self is :coupled(contact) and contact.crates() > 0 }
-
-// If one tick has more lines than the radio shows, the earliest are dropped, and crashes last of
-// all.
-fn fit_on_radio(take lines: List<News>) -> List<News> {
-  spec crashes = (old lines).filter(line => line.is_crash())
-  claim result.size <= 4 and result.filter(line => line.is_crash()) == crashes.last_items(4)
-
-  while lines.size > news_kept {
-    invariant lines.filter(line => line.is_crash()) == crashes
-      or (4 <= lines.size <= crashes.size and lines == crashes.last_items(lines.size))
-
-    _ = lines.remove(lines.find_where(line => not line.is_crash()) else 0)
-  }
-
-  lines
+  @radio.announce_tick(contacts, engine_news, before, after)
 }
 
 // The trim engine's part of a tick, which comes after the cars have rolled.
@@ -277,27 +211,4 @@ fn advance_engine(edit engine: Engine, edit yard: Yard) -> News? {
       :trimmed(track, shoved, pulled.size)
     }
   }
-}
-
-fn Game.announce_tick(edit self, contacts: [Contact], others: [News]) {
-  proved require every line in others { line is not :coupled(_) }
-  claim identical(self, Game { ..old self, news: @news })
-  claim every crash in crashes_among(contacts).last_items(4) { @news.has(crash) }
-
-  couplings = contacts.map(contact => News.coupled(contact))
-  proof filter_none(others, line => line.is_crash())
-  proof couplings_keep_crashes(contacts)
-  lines = fit_on_radio(couplings + others)
-  for at, line in lines {
-    invariant every done in lines[..at] { @news.last_items(at).has(done) }
-
-    @announce(line)
-  }
-}
-
-// A key that's held down doesn't flood the radio.
-fn Game.announce(edit self, item: News) {
-  if @news.last() == item { return }
-  @news.push(item)
-  if @news.size > news_kept { _ = @news.remove(0) }
 }

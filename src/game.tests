@@ -1,6 +1,8 @@
+import ./cut { Car }
 import ./forecast
 import ./layout { Side, Switches }
 import ./player { Move }
+import ./trim { Refusal }
 import ./yard { Waybill }
 
 fn game_of(trains: [Track], headway: Int = 200) -> Game {
@@ -17,13 +19,13 @@ fn Game.finish(edit self) {
 test "the radio reports a coupling, and then the train that it completes" {
   var game = game_of([:a])
   game.finish()
-  expect game.news is [:coupled(_), :completed(:a)]
+  expect game.radio.lines is [:coupled(_), :completed(:a)]
 }
 
 test "a misrouted car is reported once, though it passes two switches" {
   var game = game_of([:d])
   game.finish()
-  expect game.news is [:misrouted(_), :coupled(_)]
+  expect game.radio.lines is [:misrouted(_), :coupled(_)]
 }
 
 test "a stranded car is reported" {
@@ -34,44 +36,20 @@ test "a stranded car is reported" {
   }
 
   game.finish()
-  expect game.news is [:stranded(_)]
+  expect game.radio.lines is [:stranded(_)]
 }
 
 test "a locked switch is reported once, however often it's tried" {
   var game = game_of([:a])
   while not game.yard.is_locked(:first) { game.advance() }
   for _ in 0..3 { game.throw(:first) }
-  expect game.news == [:switch_locked(:first)]
+  expect game.radio.lines == [:switch_locked(:first)]
 }
 
 test "only the latest news is kept" {
   var game = game_of(List.filled(6, Track.a))
   game.finish()
-  expect game.news.size == news_kept and game.news.last() == :completed(:a)
-}
-
-type Line = crash | gentle | stranded
-
-// Each is about another car, so that no two are alike.
-fn line_of(kind: Line, number: Int) -> News {
-  car = Car { number, train: :a, weight: :light }
-  match kind {
-    :crash => :coupled(Contact { car, closing_speed: 4001, line: :a, position: track_end })
-    :gentle => :coupled(Contact { car, closing_speed: 4000, line: :a, position: track_end })
-    :stranded => :stranded(car)
-  }
-}
-
-test "of a tick's lines, the last four crashes are kept, and the latest others fill the rest" {
-  size = each(0..=7)
-  for mix in 0..3.pow(size) {
-    kinds = List.filled_by(size, at => Line.all[mix / 3.pow(at) % 3])
-    places = List.filled_by(size, at => at)
-    crashes = copy places.filter(at => kinds[at] is :crash).last_items(4)
-    others = copy places.filter(at => kinds[at] is not :crash).last_items(4 - crashes.size)
-    expect fit_on_radio(places.map(at => line_of(kinds[at], at)))
-      == (crashes + others).sorted().map(at => line_of(kinds[at], at))
-  }
+  expect game.radio.lines.size == radio.lines_kept and game.radio.lines.last() == :completed(:a)
 }
 
 // Far enough apart that each car stops before the next is let go.
@@ -134,7 +112,7 @@ test "a call stops the hump, and the trim comes three seconds after the last car
   }
 
   expect game.coupled_on(:a) == "A1" and names(game.yard.waiting()) == "D7 B8 B2 A5"
-  expect game.news.last() == :trimmed(:a, 0, 2) and game.yard.pushed_to == stopped_at
+  expect game.radio.lines.last() == :trimmed(:a, 0, 2) and game.yard.pushed_to == stopped_at
   expect trim.trims_left(game.yard) == 2 and Report.new(game.yard).misrouted.is_empty()
 
   game.advance()
@@ -169,7 +147,7 @@ test "the engine stays away if another car pushes the stranded one home, and no 
     game.advance()
   }
 
-  expect game.coupled_on(:d) == "D2 D3" and game.news.has(:stayed_away(:d))
+  expect game.coupled_on(:d) == "D2 D3" and game.radio.lines.has(:stayed_away(:d))
   expect trim.trims_left(game.yard) == 3 and game.yard.pushed_to == stopped_at
   game.advance()
   expect game.yard.pushed_to > stopped_at
@@ -180,13 +158,13 @@ test "the radio reports a trim, and then the train that it completes" {
   game.strand_next()
   game.call(:c)
   game.play_until(now => now.engine is :idle)
-  expect game.news[1..] == [:called(:c), :trimmed(:c, 1, 0), :completed(:c)]
+  expect game.radio.lines[1..] == [:called(:c), :trimmed(:c, 1, 0), :completed(:c)]
 }
 
 fn Game.expect_refusal(edit self, track: Track, reason: Refusal) {
   before = copy self
   @call(track)
-  expect @news.last() == :call_refused(reason) and self == Game { ..before, news: @news }
+  expect @radio.lines.last() == :call_refused(reason) and self == Game { ..before, radio: @radio }
 }
 
 test "a call is refused while the engine waits or works, and a trim leaves other tracks alone" {
@@ -246,7 +224,7 @@ test "a route sets the two switches on the way, from any setting, and leaves the
   )
   for _ in 0..2 {
     game.set_route(track)
-    expect game.yard.switches == expected and game.news.is_empty()
+    expect game.yard.switches == expected and game.radio.lines.is_empty()
   }
 }
 
@@ -254,7 +232,8 @@ test "a route leaves a locked first switch, sets the next one, and isn't kept fo
   var game = game_of([:a])
   while not game.yard.is_locked(:first) { game.advance() }
   game.set_route(:d)
-  expect game.yard.switches == Switches { lower: :down } and game.news == [:switch_locked(:first)]
+  expect game.yard.switches == Switches { lower: :down }
+    and game.radio.lines == [:switch_locked(:first)]
   game.finish()
   expect game.yard.switches == Switches { lower: :down } and game.coupled_on(:a) == "A1"
 }
@@ -265,14 +244,15 @@ test "a route sets the first switch, though the next one is locked" {
   while not game.yard.is_locked(:lower) { game.advance() }
   game.throw(:first)
   game.set_route(:d)
-  expect game.yard.switches == Switches { first: :down } and game.news == [:switch_locked(:lower)]
+  expect game.yard.switches == Switches { first: :down }
+    and game.radio.lines == [:switch_locked(:lower)]
 }
 
 test "the radio says nothing of a locked switch that's already right for the route" {
   var game = game_of([:b])
   while not game.yard.is_locked(:first) { game.advance() }
   game.set_route(:b)
-  expect game.yard.switches == Switches { upper: :down } and game.news.is_empty()
+  expect game.yard.switches == Switches { upper: :down } and game.radio.lines.is_empty()
 }
 
 test "two locked switches are each reported once, however often the route is tried" {
@@ -285,7 +265,7 @@ test "two locked switches are each reported once, however often the route is tri
 
   for _ in 0..5 { game.set_route(:d) }
   expect game.yard.switches == Switches {}
-  expect game.news == [:switch_locked(:first), :switch_locked(:lower)]
+  expect game.radio.lines == [:switch_locked(:first), :switch_locked(:lower)]
 }
 
 test "a held route key repeats its refusal after other news" {
@@ -294,5 +274,5 @@ test "a held route key repeats its refusal after other news" {
   game.set_route(:c)
   game.call(:a)
   game.set_route(:c)
-  expect game.news is [:switch_locked(:first), :call_refused(_), :switch_locked(:first)]
+  expect game.radio.lines is [:switch_locked(:first), :call_refused(_), :switch_locked(:first)]
 }

@@ -3,11 +3,12 @@ import extra/term_ui as ui
 import extra/tui { Frame, Run }
 import ./contact { Contact }
 import ./cut { Car, tick }
-import ./game { Game, News }
+import ./game { Game }
 import ./grid
 import ./keys
 import ./layout { Junction, Track }
 import ./look
+import ./radio { News }
 import ./report { Report }
 import ./trim { Refusal }
 
@@ -23,7 +24,7 @@ pub fn show(game: Game, picture: Frame) {
 
   ui.separator()
   ui.canvas((edit frame) => {
-    for row, item in game.news { frame.put_row(1, row, radio_line(item)) }
+    for row, item in game.radio.lines { frame.put_row(1, row, radio_line(item)) }
   })
 }
 

@@ -1,5 +1,31 @@
+// game.tests has the news that each key and each tick bring.
 import ./cut { tick }
 import ./desk { Desk }
+import ./layout { track_end }
+
+type Line = crash | gentle | stranded
+
+// Each is about another car, so that no two are alike.
+fn line_of(kind: Line, number: Int) -> News {
+  car = Car { number, train: :a, weight: :light }
+  match kind {
+    :crash => :coupled(Contact { car, closing_speed: 4001, line: :a, position: track_end })
+    :gentle => :coupled(Contact { car, closing_speed: 4000, line: :a, position: track_end })
+    :stranded => :stranded(car)
+  }
+}
+
+test "of a tick's lines, the last four crashes are kept, and the latest others fill the rest" {
+  size = each(0..=7)
+  for mix in 0..3.pow(size) {
+    kinds = List.filled_by(size, at => Line.all[mix / 3.pow(at) % 3])
+    places = List.filled_by(size, at => at)
+    crashes = copy places.filter(at => kinds[at] is :crash).last_items(4)
+    others = copy places.filter(at => kinds[at] is not :crash).last_items(4 - crashes.size)
+    expect fit_on_radio(places.map(at => line_of(kinds[at], at)))
+      == (crashes + others).sorted().map(at => line_of(kinds[at], at))
+  }
+}
 
 test "the radio says why a switch didn't move" {
   var desk = Desk.playing(:day, 1)

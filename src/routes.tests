@@ -30,7 +30,7 @@ test "each number sets the route to its track, and the radio says nothing" {
     ("1", "▲▲▲ Alder"),
   ] {
     desk.press(key)
-    expect desk.route() == route and desk.game().news.is_empty()
+    expect desk.route() == route and desk.game().radio.lines.is_empty()
   }
 }
 
