@@ -56,6 +56,9 @@ spec fn is_nearer_the_end(now: Game, before: Game) -> Bool {
   0 <= waiting_left(now) < waiting_left(before)
 }
 
+// The numbers only put the stages in order, so that this falls from each to the next. The engine
+// works for at most 60 ticks, so waiting for the cars counts as 61, and any time before the call as
+// 62 or more.
 spec fn waiting_left(game: Game) -> Int {
   match game.engine {
     :idle => 62 + game.countdown
