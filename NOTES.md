@@ -46,6 +46,6 @@ A *sign* is a tag or a cross above a car. A *spill* is a count of broken crates 
 - Speeds are shown rounded up, so 4.0 is always safe.
 
 **The radio and the final list**
-- If one tick brings more than the radio's four lines, the latest of its other lines fill the room that its crashes leave, and all keep their usual order.
+- If one tick brings more than the radio's four lines, its last four crashes are kept, and the latest of its other lines fill the rest, in their usual order.
 - The final list counts a car each time that it was pulled, and has the cars that broke crates in the order of their first crashes.
 - If a trim was used, but every train is complete and nothing broke, the list's last line credits the trim engine.

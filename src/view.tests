@@ -1,6 +1,26 @@
 import ./cut { tick }
 import ./desk { Desk }
 
+test "the first game in README.md goes as it says" {
+  var desk = Desk.playing(:day, 7)
+  desk.press("3")
+  desk.wait(9s)
+  expect desk.screen().lines()[7..14] == [
+    "A-][C-]━━━              \u{2571}              ─────────────────────────────────2 Birch▙",
+    "░░░░░░░░░░\u{2572}5.1!                                                          0 of 3",
+    "░░░░░░░░░░░[C-]▒▒▒▒▒━━●   ▼ s switch",
+    "             j brake   \u{2572}                                                ▄▄   ▗▖",
+    "                        \u{2572}              ━━━━━━━━━━━━━━━━━━━━━━━━━━━━━━━━━3 Cedar▙",
+    " Next over the hump      \u{2572}            \u{2571}                                  0 of 3",
+    " [C-] 40 t, Cedar         ━━▒▒▒▒▒▒▒━━●   ▲ x switch",
+  ]
+
+  desk.press("j")
+  expect desk.screen().lines()[8].contains("3.8✓")
+  desk.wait(14_500ms)
+  expect desk.radio().has("[C-] #1 coupled gently, at 3.8 mph.")
+}
+
 test "a whole shift can be won from the keyboard" {
   var desk = Desk.playing(:day, 1)
   while not desk.game().is_over() { desk.play_carefully() }
