@@ -5,7 +5,7 @@ import ./grid { Span, cells_of, row_at }
 import ./layout { Line, cell }
 import ./look
 
-// One of a single digit begins at `column`, and a longer one may reach out to either side of that.
+// A spill of one digit begins at `column`, and a longer one may reach out to either side of that.
 data Spill { line: Line, column: Int, crates: Int }
 
 pub data PlacedSpill { text: Text, span: Span }
